@@ -1,0 +1,47 @@
+// Tells a copy of a message apart from what its archive added to it.
+import extra/mbox
+
+// One archive's copy of a message. The first `sure_size` bytes are surely the message's own. The
+// few after them are its doubtful ending, which the archive may have added.
+pub data Fragment { bytes: List<u8>, sure_size: Size } where sure_size <= bytes.size
+
+// The fields that `mbox.Message.take_flags` removes.
+const archive_fields: List<Text> = [
+  "Status", "X-Status", "X-Keywords", "X-UID", "X-IMAPbase", "Content-Length", "X-Mozilla-Status",
+  "X-Mozilla-Status2", "X-Mozilla-Keys",
+]
+
+pub fn Fragment.of(take stored: mbox.Message) -> Fragment {
+  _ = stored.take_flags()
+  sure_size = stored.bytes.size - doubtful_ending(stored.bytes).size
+  Fragment { bytes: take stored.bytes, sure_size }
+}
+
+pub fn Fragment.sure_bytes(self) -> [u8] { @bytes[..@sure_size] }
+
+fn doubtful_ending(bytes: [u8]) -> [u8] {
+  // An mbox ends each message's last line, even one that was cut off.
+  if bytes.ends_with("\r\n") { return bytes.last_items(2) }
+  if bytes.ends_with("\n") { return bytes.last_items(1) }
+
+  // So the archive itself was cut off here, perhaps in something of its own that's now too short to
+  // recognize.
+  (before, some(line)) = bytes.cut_last('\n') else return doubtful_line(bytes, is_header: true)
+  if "From ".bytes.starts_with(line) {
+    // It may be the next separator line, with the empty line that comes before one.
+    if before.ends_with("\n") { return bytes.last_items(line.size + 1) }
+    if before.ends_with("\n\r") { return bytes.last_items(line.size + 2) }
+  }
+
+  doubtful_line(line, is_header: not bytes.contains("\n\n") and not bytes.contains("\n\r\n"))
+}
+
+// Returns an unfinished line if the archive may have written it, and otherwise nothing.
+fn doubtful_line(line: [u8], is_header: Bool) -> [u8] {
+  may_be_empty_line = line == "\r".bytes
+  may_be_quoted_from = "From ".bytes.starts_with(line.trim_start_chars(">"))
+  may_be_archive_field =
+    is_header and archive_fields.any(name => name.bytes.starts_with_no_case_ascii(line))
+
+  if may_be_empty_line or may_be_quoted_from or may_be_archive_field { line } else { line[..0] }
+}

@@ -1,0 +1,32 @@
+// Shows the copy with a bar before its doubtful ending.
+fn marked(stored: Str) -> Text {
+  fragment = Fragment.of(mbox.Message { bytes: copy stored.bytes })
+  "{fragment.sure_bytes().utf8_lossy()}|{fragment.bytes[fragment.sure_size..].utf8_lossy()}"
+}
+
+test "the archive's own fields aren't part of a copy" {
+  name = each(archive_fields)
+  expect marked("To: a\n{name}: 1\nCc: b\n\n{name}: 2") == "To: a\nCc: b\n\n{name}: 2|"
+}
+
+test "only the last line ending is in doubt" {
+  expect marked("To: a\n\nhi\n") == "To: a\n\nhi|\n"
+  expect marked("To: a\r\n\r\nhi\r\n") == "To: a\r\n\r\nhi|\r\n"
+  expect marked("To: a\n\nhi\n\n") == "To: a\n\nhi\n|\n"
+  expect marked("") == "|"
+}
+
+test "an unfinished line is in doubt if the archive may have written it" {
+  expect marked("To: a\nX-Moz") == "To: a\n|X-Moz"
+  expect marked("stat") == "|stat"
+  expect marked("To: a\n\nhi\n>>Fro") == "To: a\n\nhi\n|>>Fro"
+  expect marked("To: a\n\nhi\n\nFr") == "To: a\n\nhi\n|\nFr"
+  expect marked("To: a\r\n\r\nhi\r\n\r\nFr") == "To: a\r\n\r\nhi\r\n|\r\nFr"
+  expect marked("To: a\r\n\r\nhi\r\n\r") == "To: a\r\n\r\nhi\r\n|\r"
+}
+
+test "any other unfinished line is the message's own" {
+  stored =
+    each("To: a\nSubj", "To: a\n\nStat", "To: a\r\n\r\nStat", "To: a\n\n> hi", "To: a\n\nFri")
+  expect marked(stored) == "{stored}|"
+}
