@@ -41,7 +41,7 @@ pub fn stitch(copies: [[u8]]) -> Stitched {
 }
 
 // Neither the order of the copies matters, nor how often one is repeated.
-pub proof fn order_is_ignored(copies: [[u8]], reordered: [[u8]]) {
+pub proof fn stitch_ignores_order(copies: [[u8]], reordered: [[u8]]) {
   require every one in copies { reordered.has(one) }
   require every one in reordered { copies.has(one) }
   claim stitch(copies) == stitch(reordered)

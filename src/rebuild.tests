@@ -1,0 +1,30 @@
+import extra/mbox
+
+fn rebuilt(stored: [Text]) -> (Text, Bool) {
+  fragments = stored.map(one => Fragment.of(mbox.Message { bytes: copy one.bytes }))
+  result = rebuild(fragments)
+  (result.bytes.utf8_lossy(), result.is_disputed)
+}
+
+test "the line ending that an archive gave a cut copy is no dispute" {
+  expect rebuilt(["To: a\n\nhel\n", "To: a\n\nhello\n"]) == ("To: a\n\nhello\n", false)
+  expect rebuilt(["To: a\n\nhel\r\n", "To: a\n\nhell"]) == ("To: a\n\nhell", false)
+}
+
+test "a last line ending is kept when no copy contradicts it" {
+  expect rebuilt(["To: a\n\nhello", "To: a\n\nhello\n"]) == ("To: a\n\nhello\n", false)
+}
+
+test "any other line ending can be disputed" {
+  expect rebuilt(["To: a\n\nhel\nlo\n", "To: a\n\nhello\n"]) == ("To: a\n\nhel", true)
+  expect rebuilt(["To: a\n\nhi\n", "To: a\r\n\r\nhi\r\n"]) == ("To: a", true)
+}
+
+test "there's no guess between two doubtful endings" {
+  expect rebuilt(["To: a\n\nhi\n", "To: a\n\nhi\r\n"]) == ("To: a\n\nhi", true)
+}
+
+test "copies that differ only in their archives' fields agree" {
+  copies: List<Text> = ["To: a\nStatus: RO\n\nh", "X-UID: 7\nTo: a\n\nhi\n", "To: a\nX-Mozil"]
+  expect rebuilt(copies) == ("To: a\n\nhi\n", false)
+}
