@@ -1,0 +1,78 @@
+// Reads the archives in two passes, so that only one message's copies are in memory at a time. The
+// first pass notes where each copy is, and the second fetches them.
+import io
+import system
+import extra/mbox
+import ./fragments { Fragment }
+import ./identity { Identity }
+
+pub data Archive { path: Path, name: Text }
+
+// Where a copy is stored, with its separator line. `number` counts its archive's messages from 1.
+pub data Place { archive: Archive, number: Int, start: Size, size: Int }
+
+// What a separator line says about a message.
+pub data Envelope { sender: Text, received_at: Moment? }
+
+// One message, and the places that have a copy of it. `envelope` is the earliest of theirs.
+pub data Entry { identity: Identity, envelope: Envelope, places: List<Place> }
+
+pub type NotAnMbox { name: Text }
+
+pub NotAnMbox is Shown {
+  fn text(self) -> LogLine { "{@name}: it isn't an mbox file" }
+}
+
+// Returns the messages of all the archives, oldest first.
+pub fn list_messages(archives: [Archive]) -> List<Entry> {
+  var entries = Map<Identity, Entry>()
+  for archive in archives {
+    each_message(archive, (place, stored) => {
+      envelope = Envelope { sender: stored.sender, received_at: stored.received_at }
+      identity = Identity.of(Fragment.of(stored).bytes)
+      edit entry = entries.get_or_insert(identity, Entry { identity, envelope, places: [] })
+      if envelope.sort_key() < entry.envelope.sort_key() { entry.envelope = envelope }
+      entry.places.push(place)
+    })
+  }
+
+  var messages = entries.values()
+  messages.sort_by(entry => (entry.envelope.sort_key(), entry.identity.sort_key()))
+  messages
+}
+
+// Returns the message's copies, in the order of its places.
+pub fn read_copies(entry: Entry) -> List<Fragment> {
+  entry.places.map(place => {
+    file = io.open(place.archive.path)
+    raw = file.read_exact(place.start, place.size) else fail file.error(:changed)
+    var messages = mbox.parse(raw) catch mbox.FormatError(_) { fail file.error(:changed) }
+    if messages.size != 1 { fail file.error(:changed) }
+
+    fragment = Fragment.of(messages.remove(0))
+    if Identity.of(fragment.bytes) != entry.identity { fail file.error(:changed) }
+    fragment
+  })
+}
+
+fn each_message(archive: Archive, visit: fn(take Place, take mbox.Message)) {
+  file = io.open(archive.path)
+  var reader = mbox.Reader.new(), read_to: Size = 0, start: Size = 0, number = 0
+  reader.max_message_bytes = system.no_limit
+
+  file.fail_if_changed(() => {
+    while reader.next(() => file.next_at(edit read_to)) is some(stored) {
+      number += 1
+      place = Place { archive, number, start, size: reader.offset() - start }
+      start = reader.offset()
+      if not (number == 1 and stored.is_folder_data()) { visit(place, stored) }
+    }
+  }) catch mbox.FormatError(_) {
+    fail NotAnMbox { name: archive.name }
+  }
+}
+
+// Orders by date, with the undated last.
+fn Envelope.sort_key(self) -> (Bool, Moment, Str) {
+  (@received_at is none, @received_at else Moment.epoch(), @sender[..])
+}
