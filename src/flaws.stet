@@ -1,0 +1,57 @@
+// Decides whether a rebuilt message is complete.
+import system
+import extra/mime
+
+// A message may have any size and any number of parts. Only its depth keeps the parser's limit.
+pub const parse_limits = mime.Limits {
+  max_header_bytes: system.no_limit,
+  max_parts: system.no_limit,
+}
+
+// A reason not to call a message complete.
+pub type Flaw = disputed | cut(Cut) | malformed(mime.RecoverableError)
+
+// The signs of a cut that the parser doesn't report.
+pub table Cut | description: Str {
+  in_header   | "it ends in its header"
+  in_line     | "it ends in the middle of a line"
+  in_base64   | "its Base64 is cut off or damaged"
+}
+
+// Returns nothing if the message is complete.
+pub fn find_flaws(bytes: [u8], is_disputed: Bool) -> List<Flaw> {
+  claim if result.is_empty() { mime.parse(bytes, parse_limits).1.is_empty() }
+
+  // Nobody is told that they have the whole message when it stops at a dispute or in mid-line.
+  claim if result.is_empty() { not is_disputed and bytes.ends_with("\n") }
+
+  (message, problems) = mime.parse(bytes, parse_limits)
+  var flaws = List<Flaw>()
+  if is_disputed { flaws.push(:disputed) }
+  if find_cut(bytes, message) is some(cut) { flaws.push(:cut(cut)) }
+  for problem in problems { flaws.push(:malformed(problem)) }
+  flaws
+}
+
+// Whether the empty line that ends the part's header is there.
+pub fn has_whole_header(part: mime.Part) -> Bool {
+  raw = part.headers.raw
+  raw.ends_with("\n\n") or raw.ends_with("\n\r\n") or raw == "\n".bytes or raw == "\r\n".bytes
+}
+
+fn find_cut(bytes: [u8], message: mime.Part) -> Cut? {
+  if bytes.trim().is_empty() { return :in_header }
+
+  // A header that a stray line ends too soon is malformed, but it isn't cut if more lines follow.
+  rest = message.body.cut('\n').1 else []
+  if not has_whole_header(message) and rest.is_empty() { return :in_header }
+  if not bytes.ends_with("\n") { return :in_line }
+
+  // With no closing boundary to look for, this is all that can show a cut that an archive has
+  // hidden by ending the line.
+  if not message.is_multipart and message.headers.transfer_encoding() is :base64 {
+    _ = message.decoded_body_strict() catch _ { return :in_base64 }
+  }
+
+  none
+}

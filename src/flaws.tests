@@ -1,0 +1,34 @@
+const multipart = "Content-Type: multipart/mixed; boundary=b\n\n--b\n\none\n--b\n\ntwo\n--b--\n"
+const base64_header = "Content-Transfer-Encoding: base64\n\n"
+
+test "a whole message has no flaws" {
+  message = each(multipart, "To: a\n\nhi\n", "To: a\r\n\r\n", "{base64_header}aGVsbG8=\n")
+  expect find_flaws(message, is_disputed: false) == []
+  expect find_flaws(message, is_disputed: true) == [:disputed]
+}
+
+test "a multipart message is incomplete wherever it's cut, even if the line is then ended" {
+  for size in 0..multipart.size - 1 {
+    expect find_flaws(multipart[..size], is_disputed: false) != []
+    expect find_flaws("{multipart[..size]}\n", is_disputed: false) != []
+  }
+}
+
+test "a message with no parts is incomplete if it shows any sign of a cut" {
+  expect find_flaws("", is_disputed: false) == [:cut(:in_header)]
+  expect find_flaws("To: a\n", is_disputed: false) == [:cut(:in_header)]
+  expect find_flaws("To: a\nSubj", is_disputed: false)
+    == [:cut(:in_header), :malformed(:stray_line)]
+  expect find_flaws("To: a\n\nh", is_disputed: false) == [:cut(:in_line)]
+  body = each("aGVsb", "aGVsbG", "aGVsbG8")
+  expect find_flaws("{base64_header}{body}\n", is_disputed: false) == [:cut(:in_base64)]
+}
+
+test "a malformed message is incomplete" {
+  expect find_flaws("To: a\nDear Ann,\n\nhi\n", is_disputed: false) == [:malformed(:stray_line)]
+}
+
+test "a message may have more parts than the parser allows by default" {
+  message = multipart.replace("--b--", "{"--b\n\nx\n".repeat(10_001)}--b--")
+  expect find_flaws(message, is_disputed: false) == []
+}
