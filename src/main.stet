@@ -4,6 +4,7 @@ import io
 import extra/mbox
 import ./archives { Archive, Entry }
 import ./rebuild { rebuild }
+import ./report { Report }
 
 // Rebuilds truncated messages from their copies in several mbox files.
 data Options {
@@ -17,11 +18,16 @@ Options is cli.Cli { archives as "ARCHIVE", out as "-o --out FILE" }
 
 fn main() -> u8 {
   options = cli.read<Options>("reassemble") catch e { return cli.report(e) }
-  reassemble(in_name_order(options.archives), options.out.path()) catch e {
+  report = reassemble(in_name_order(options.archives), options.out.path()) catch e {
     return io.report(2, "reassemble: {e}")
   }
 
-  0
+  // The report waits until the archive is saved, so a reader that stops early can't interrupt that.
+  io.write_stdout(report.text()) catch e {
+    return io.report(3, "reassemble: the new archive is saved, but the report was lost: {e}")
+  }
+
+  if report.incomplete == 0 { 0 } else { 1 }
 }
 
 // The order on the command line mustn't show in the results, and nor must a repeat.
@@ -32,17 +38,22 @@ fn in_name_order(files: [cli.File]) -> List<Archive> {
   sorted
 }
 
-fn reassemble(sources: [Archive], out: Path) {
+fn reassemble(sources: [Archive], out: Path) -> Report {
   refuse_to_replace(out)
   entries = archives.list_messages(sources)
+  var report = Report()
   io.save_with(out, add => {
     for entry in entries {
       fragments = archives.read_copies(entry)
-      add(mbox_record(entry, rebuild(fragments).bytes))
+      rebuilt = rebuild(fragments)
+      report.add(entry, rebuilt)
+      add(mbox_record(entry, take rebuilt.bytes))
     }
 
     refuse_to_replace(out)  // The work may have taken long enough for a file to appear there.
   })
+
+  report
 }
 
 fn refuse_to_replace(out: Path) {

@@ -1,5 +1,7 @@
 // These tests run the real main on a simulated machine.
-import server/scenarios { CommandResult, check_all_or_nothing, read_file, run_command }
+import server/scenarios {
+  CommandResult, check_all_or_nothing, read_file, run_command, start_command,
+}
 
 const monday = "From ann@example.com Mon Jan  6 09:00:00 2020\n"
 const tuesday = "From bob@example.com Tue Jan  7 09:00:00 2020\n"
@@ -44,6 +46,63 @@ test "mail with no Message-ID is kept, once" with scenarios {
 test "a folder's own data isn't mail, and an archive may be empty" with scenarios {
   folder_data = "X-IMAP: 1 2\nSubject: DON'T DELETE THIS MESSAGE -- FOLDER INTERNAL DATA\n\nhi\n\n"
   expect_archive("{monday}{folder_data}", "", "")
+}
+
+test "the report says what each copy gave, what's disputed and what's missing" with scenarios {
+  parts =
+    "Content-Type: multipart/mixed; boundary=b\n\n--b\n\none\n--b\nContent-Type: image/png\n\nxy"
+  a = "{monday}Message-ID: <1>\n\nhello\n\n{monday}Message-ID: <2>\n\ncafe\n\n{monday}Subject: Lu"
+  b = "{monday}Message-ID: <2>\n\ncaf=C3=A9\n\n{monday}Message-ID: <1>\n\nhe\n\n"
+    + "{monday}Message-ID: <3>\n{parts}"
+  report = """
+    <1>: complete, 23 bytes
+      a #1: contributed 23 of its 23 bytes, 4 found in no other copy
+      b #2: contributed 19 of its 19 bytes
+
+    <2>: incomplete, 20 bytes
+      a #2: contributed 20 of its 22 bytes
+      b #1: contributed 20 of its 27 bytes
+      disputed at offset 20, after "Message-ID: <2>\\n\\ncaf":
+        a #2 has "e\\n"
+        b #1 has "=C3=A9\\n"
+      missing: the rest of part 1 (text/plain)
+
+    <3>: incomplete, 99 bytes
+      b #3: contributed 99 of its 99 bytes
+      problem: it ends in the middle of a line
+      problem: a message ends before its closing boundary, so its last part may be truncated
+      missing: the rest of part 2 (image/png)
+      missing: a closing boundary, and any other parts before it
+
+    (no Message-ID): incomplete, 11 bytes
+      a #3: contributed 11 of its 11 bytes
+      problem: it ends in its header
+      missing: the rest of the header
+      missing: the body
+
+    4 messages: 1 complete, 3 incomplete
+
+    """
+  with_archives(a, b, () => {
+    expect run_command("b a -o new") == CommandResult { exit_code: 1, stdout: report }
+  })
+}
+
+test "it exits with 0 if all is complete, and a sender can't control the terminal" with scenarios {
+  report = "<\u{fffd}[2J>: complete, 20 bytes\n  a #1: contributed 20 of its 20 bytes\n\n"
+  with_archives("{monday}Message-ID: <\u{1b}[2J>\n\n\n", "", () => {
+    expect run_command("a -o new")
+      == CommandResult { stdout: "{report}1 message: 1 complete, 0 incomplete\n" }
+  })
+}
+
+test "the archive is saved even if nobody reads the report" with scenarios {
+  with_archives("{monday}To: c\n\nhi\n\n", "", () => {
+    process = start_command("a -o new")
+    process.close_output()
+    expect process.wait_for_exit(1m) == 3
+    expect read_file("new") == read_file("a")
+  })
 }
 
 fn expect_refusal(arguments: Str, message: Str) {
