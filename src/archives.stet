@@ -6,6 +6,9 @@ import extra/mbox
 import ./fragments { Fragment }
 import ./identity { Identity }
 
+// No line of mail is longer than this (RFC 5322), so nor is a separator.
+const max_separator_bytes = 1000
+
 pub data Archive { path: Path, name: Text }
 
 // Where a copy is stored, with its separator line. `number` counts its archive's messages from 1.
@@ -57,11 +60,12 @@ pub fn read_copies(entry: Entry) -> List<Fragment> {
 
 fn each_message(archive: Archive, visit: fn(take Place, take mbox.Message)) {
   file = io.open(archive.path)
-  var reader = mbox.Reader.new(), read_to: Size = 0, start: Size = 0, number = 0
+  var reader = mbox.Reader.new(), start: Size = 0, number = 0
   reader.max_message_bytes = system.no_limit
 
   file.fail_if_changed(() => {
-    while reader.next(() => file.next_at(edit read_to)) is some(stored) {
+    var input = file.reader(max_bytes: size_without_cut_separator(file, archive.name))
+    while reader.next(() => input.next()) is some(stored) {
       number += 1
       place = Place { archive, number, start, size: reader.offset() - start }
       start = reader.offset()
@@ -70,6 +74,19 @@ fn each_message(archive: Archive, visit: fn(take Place, take mbox.Message)) {
   }) catch mbox.FormatError(_) {
     fail NotAnMbox { name: archive.name }
   }
+}
+
+// An archive may have been cut off in a separator line. The reader would take what's left of that
+// for the end of the message before it, so this warns of it and returns where it starts.
+fn size_without_cut_separator(file: io.File, name: Str) -> Size {
+  size = file.size()
+  tail_size = min(size, max_separator_bytes)
+  tail = file.read_exact(size - tail_size, tail_size) else fail file.error(:changed)
+  line = tail.cut_last('\n').1 else tail
+  if not line.starts_with("From ") or line.size == max_separator_bytes { return size }
+
+  Log.line("reassemble: {name} is cut off in the From line of a message")
+  size - line.size
 }
 
 // Orders by date, with the undated last.

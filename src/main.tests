@@ -1,6 +1,6 @@
 // These tests run the real main on a simulated machine.
 import server/scenarios {
-  CommandResult, check_all_or_nothing, read_file, run_command, start_command,
+  CommandResult, check_all_or_nothing, read_file, run_command, start_command, write_file,
 }
 
 const monday = "From ann@example.com Mon Jan  6 09:00:00 2020\n"
@@ -46,6 +46,48 @@ test "mail with no Message-ID is kept, once" with scenarios {
 test "a folder's own data isn't mail, and an archive may be empty" with scenarios {
   folder_data = "X-IMAP: 1 2\nSubject: DON'T DELETE THIS MESSAGE -- FOLDER INTERNAL DATA\n\nhi\n\n"
   expect_archive("{monday}{folder_data}", "", "")
+}
+
+test "a separator line that's cut off isn't added to the message before it" with scenarios {
+  whole = "{monday}Message-ID: <1>\n\nhi\n\n"
+  cut = each("From ", "From bob", "From bob@example.com Tue Jan  7 09:0")
+  with_archives("{whole}{cut}", cut, () => {
+    result = run_command("a b -o new")
+    warning = "is cut off in the From line of a message"
+    expect result.stderr == "reassemble: a {warning}\nreassemble: b {warning}\n"
+    expect result.exit_code == 0
+    expect read_file("new") == whole
+  })
+}
+
+test "an archive that's cut at any byte takes nothing from a whole one" with scenarios {
+  line_end = each("\n", "\r\n")
+  first = "Message-ID: <1>\nX-UID: 4\nTo: c\n\n>From me\n\nbye\n".replace("\n", line_end)
+  second = "Message-ID: <2>\n\nhi\n".replace("\n", line_end)
+  whole = "{monday}{first}{line_end}{tuesday}{second}{line_end}"
+  with_archives(whole, "", () => {
+    expect run_command("a -o expected").exit_code == 0
+    expected = read_file("expected") else panic("it's saved")
+    for size in "From ".size..whole.size {
+      write_file("b", whole[..size])
+      report = run_command("a b -o new{size}").stdout
+      expect not report.contains("disputed")
+
+      // A copy that's cut before its Message-ID ends is kept as a message of its own, and the first
+      // bytes after a message can't be told from more of it. Otherwise the cut copy adds nothing.
+      rebuilt = read_file("new{size}") else panic("it's saved")
+      last_line = whole[..size].cut_last('\n').1 else ""
+      is_doubtful = last_line == "\r" or (last_line != "" and "From".starts_with(last_line))
+      if report.contains("(no Message-ID)") or is_doubtful {
+        expect rebuilt.contains(
+          "To: c{line_end}{line_end}>From me{line_end}{line_end}bye{line_end}"
+        )
+        expect rebuilt.contains(second)
+      } else {
+        expect rebuilt == expected
+      }
+    }
+  })
 }
 
 test "the report says what each copy gave, what's disputed and what's missing" with scenarios {
