@@ -1,4 +1,6 @@
 // These tests run the real main on a simulated machine.
+import extra/mbox
+import extra/mime
 import server/scenarios {
   CommandResult, check_all_or_nothing, read_file, run_command, start_command, write_file,
 }
@@ -173,5 +175,112 @@ test "no file is replaced" with scenarios {
 test "whatever fails, the new archive is whole or absent" with scenarios {
   with_archives("{monday}Message-ID: <1>\n\no", "{monday}Message-ID: <1>\n\none\n", () => {
     check_all_or_nothing("a b -o new")
+  })
+}
+
+// ## Generated archives
+
+table Letter | id: Str | rest: Str {
+  plain      | "<1>"   | "To: c\n\nhi\n\nFrom me\n"
+  nested     | "<2>"   | "Content-Type: multipart/mixed; boundary=b\n\n--b\n\none\n--b\n\ntwo\n--b--\n"
+}
+
+type Offset = Int where 0 <= it <= 80
+
+// A copy of a letter. The offsets count from the line after its Message-ID.
+type Stored { letter: Letter, is_in_a: Bool, is_read: Bool, cut_at: Offset?, changed_at: Offset? }
+
+fn Stored.text(self) -> Text {
+  var rest: Text = @letter.rest
+  if @changed_at is some(at) and at < rest.size { rest = "{rest[..at]}#{rest[at + 1..]}" }
+  if @cut_at is some(at) and at < rest.size { rest.truncate(at) }
+  "Message-ID: {@letter.id}\n{rest}"
+}
+
+fn archive_of(copies: [Stored]) -> Text {
+  var archive = ""
+  for stored in copies {
+    text = stored.text().replace("\nFrom ", "\n>From ")
+    status = if stored.is_read { "Status: RO\n" } else { "" }
+    archive.add("{monday}{status}{text.trim_suffix("\n")}\n\n")
+  }
+
+  archive
+}
+
+// Follows the spec one offset at a time. Once it's in an mbox, a copy ends with a line ending
+// whether it had one or not, so that byte isn't evidence. Also returns whether there's a dispute.
+fn model(copies: [Text]) -> (Text, Bool) {
+  var message = ""
+  loop {
+    votes = Set.of(copies.filter_map(one => one.trim_suffix("\n").get(message.size))).keys()
+    if votes.is_empty() { return (message + "\n", false) }
+    if votes.size > 1 { return (message, true) }
+    message.push(votes[0])
+  }
+}
+
+test "matches a model of the spec, in either order" (copies: List<Stored>) with scenarios {
+  a = archive_of(copies.filter(stored => stored.is_in_a))
+  b = archive_of(copies.filter(stored => not stored.is_in_a))
+  with_archives(a, b, () => {
+    result = run_command("a b -o ab")
+    expect run_command("b a -o ba") == result
+    expect read_file("ba") == read_file("ab")
+
+    saved = mbox.parse(read_file("ab") else panic("it's saved"))
+    letters = Letter.all.filter(letter => copies.any(stored => stored.letter == letter))
+    expect saved.size == letters.size
+    for index, letter in letters {
+      own = copies.filter(stored => stored.letter == letter).map(stored => stored.text())
+      (message, is_disputed) = model(own)
+      expect saved[index].bytes == "{message.trim_suffix("\n")}\n".bytes
+
+      is_complete = result.stdout.contains("{letter.id}: complete")
+      if is_complete {
+        expect not is_disputed and mime.parse(saved[index].bytes, mime.Limits {}).1 == []
+      } else {
+        expect result.exit_code == 1
+        expect is_disputed or message != "Message-ID: {letter.id}\n{letter.rest}"
+      }
+    }
+  })
+}
+
+// The pieces that mean something to the mbox and MIME parsers.
+table Piece | text: Str {
+  separator | monday
+  bare_from | "From - "
+  quote     | ">"
+  line_feed | "\n"
+  cr        | "\r"
+  space     | " "
+  word      | "Fr"
+  id        | "Message-ID: <1>\n"
+  status    | "Status: R"
+  length    | "Content-Length: 1\n"
+  multipart | "Content-Type: multipart/mixed; boundary=b\n"
+  base64    | "Content-Transfer-Encoding: base64\n"
+  boundary  | "--b\n"
+  closing   | "--b--"
+}
+
+test "damage after the first line never stops a run" (a: List<Piece>, b: List<Piece>)
+    with scenarios {
+  texts = [a, b].map(pieces => monday + pieces.map(piece => piece.text).join(""))
+  with_archives(texts[0], texts[1], () => {
+    result = run_command("a b -o new")
+    expect result.exit_code <= 1
+
+    // The report has a paragraph for each saved message, which says truly whether it's complete.
+    saved = mbox.parse(read_file("new") else panic("it's saved"))
+    paragraphs = result.stdout.split_text("\n\n")
+    expect paragraphs.size == saved.size + 1
+    for index, message in saved {
+      if paragraphs[index].contains(": complete, ") {
+        expect paragraphs[index].contains(": complete, {message.bytes.size.with_commas()} bytes\n")
+        expect mime.parse(message.bytes, mime.Limits {}).1 == []
+      }
+    }
   })
 }
