@@ -178,6 +178,17 @@ test "whatever fails, the new archive is whole or absent" with scenarios {
   })
 }
 
+test "two runs that name the same new archive never mix their messages" with scenarios {
+  with_archives("{monday}To: a\n\none\n\n", "{monday}To: b\n\ntwo\n\n", () => {
+    first = start_command("a -o new")
+    second = start_command("b -o new")
+    codes = [first.wait_for_exit(1m), second.wait_for_exit(1m)]
+    winner = if read_file("new") == read_file("a") { 0 } else { 1 }
+    expect read_file("new") == read_file(["a", "b"][winner])
+    expect codes[winner] == 0
+  })
+}
+
 // ## Generated archives
 
 table Letter | id: Str | rest: Str {
