@@ -20,10 +20,15 @@ pub data Envelope { sender: Text, received_at: Moment? }
 // One message, and the places that have a copy of it. `envelope` is the earliest of theirs.
 pub data Entry { identity: Identity, envelope: Envelope, places: List<Place> }
 
-pub type NotAnMbox { name: Text }
+pub type Unusable = not_a_file(Text) | not_an_mbox(Text)
 
-pub NotAnMbox is Shown {
-  fn text(self) -> LogLine { "{@name}: it isn't an mbox file" }
+pub Unusable is Shown {
+  fn text(self) -> LogLine {
+    match self {
+      :not_a_file(name) => "{name}: an archive is read twice, so it has to be a regular file"
+      :not_an_mbox(name) => "{name}: it isn't an mbox file"
+    }
+  }
 }
 
 // Returns the messages of all the archives, oldest first.
@@ -60,6 +65,8 @@ pub fn read_copies(entry: Entry) -> List<Fragment> {
 
 fn each_message(archive: Archive, visit: fn(take Place, take mbox.Message)) {
   file = io.open(archive.path)
+  if file.stat().kind is not :file { fail Unusable.not_a_file(archive.name) }
+
   var reader = mbox.Reader.new(), start: Size = 0, number = 0
   reader.max_message_bytes = system.no_limit
 
@@ -72,7 +79,7 @@ fn each_message(archive: Archive, visit: fn(take Place, take mbox.Message)) {
       if not (number == 1 and stored.is_folder_data()) { visit(place, stored) }
     }
   }) catch mbox.FormatError(_) {
-    fail NotAnMbox { name: archive.name }
+    fail Unusable.not_an_mbox(archive.name)
   }
 }
 
@@ -83,7 +90,8 @@ fn size_without_cut_separator(file: io.File, name: Str) -> Size {
   tail_size = min(size, max_separator_bytes)
   tail = file.read_exact(size - tail_size, tail_size) else fail file.error(:changed)
   line = tail.cut_last('\n').1 else tail
-  if not line.starts_with("From ") or line.size == max_separator_bytes { return size }
+  is_one_line = line.size < max_separator_bytes and not line.trim_end().has('\r')
+  if not (is_one_line and line.starts_with("From ")) { return size }
 
   Log.line("reassemble: {name} is cut off in the From line of a message")
   size - line.size

@@ -163,6 +163,12 @@ test "nothing is written unless every archive can be read" with scenarios {
   })
 }
 
+test "an archive whose lines end in CR alone doesn't pass for one cut line" with scenarios {
+  with_archives("{monday}To: c\n\nhi\n".replace("\n", "\r"), "", () => {
+    expect_refusal("a -o new", "\"a\": it isn't an mbox file")
+  })
+}
+
 test "no file is replaced" with scenarios {
   with_archives("{monday}To: c\n\nhi", "notes", () => {
     expect_refusal("a -o a", "\"a\": it already exists")

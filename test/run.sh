@@ -31,5 +31,6 @@ grep -qF 'already exists' err
 # Archives are read twice, so a pipe is refused, and doesn't pass for an empty archive.
 mkfifo pipe
 expect_exit 2 pipe -o third.mbox
+grep -qF 'has to be a regular file' err
 expect_exit 2 elsewhere -o third.mbox
 [ ! -e third.mbox ]
