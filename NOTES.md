@@ -23,3 +23,28 @@
 4. The order in which the archives are listed makes no difference.
 5. A message is called complete only when parsing it reports no problems.
 6. My archives are never changed, and the new one appears whole or not at all.
+
+## Other rules
+- The archive's own fields are Status, X-Status, X-Keywords, X-UID, X-IMAPbase, Content-Length,
+  X-Mozilla-Status, X-Mozilla-Status2 and X-Mozilla-Keys. So the new archive has no read flags or
+  keywords, and sizes and offsets don't count those fields, the From line or the quoting of ">From ".
+- The first message of a Dovecot or Alpine folder, which holds its own data, is left out.
+- Where an archive is cut in what may be one of those fields' names, a quoted ">From ", or the first
+  four letters of the next From line, those bytes give way to other copies as a last line ending
+  does. If no copy contradicts them they're kept, and the message is incomplete.
+- An archive's unfinished last line that starts with "From " is taken for a separator. It's left
+  out, with a warning on standard error.
+- Message-IDs are compared exactly, apart from whitespace and comments. The first one counts.
+- A copy with no Message-ID, or with one that's cut off, is a message of its own. It's merged only
+  with copies that are the same as it.
+- There's no vote: one copy that differs is a dispute, however many others agree.
+- Incomplete messages are written too. The mbox ends the last line of one that stops in mid-line,
+  so only the report may show that it's cut.
+- Messages are written and reported oldest first, by the earliest From line among their copies,
+  which is the one that's kept. Ties go by sender and then Message-ID, and undated ones come last.
+- Copies are listed by their archive's name. A name that's given twice is read once.
+- Parts are numbered as in IMAP, and an attached message is one part. A message whose parts nest
+  more than 100 deep is incomplete.
+- If any archive can't be read, or doesn't begin as an mbox does, nothing is written.
+- The new archive's name has to be free when the run starts, and again just before it's saved. Of
+  two runs that save to one name at the same instant, the later wins.
