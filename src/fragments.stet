@@ -3,7 +3,33 @@ import extra/mbox
 
 // One archive's copy of a message. The first `sure_size` bytes are surely the message's own. The
 // few after them are its doubtful ending, which the archive may have added.
-pub data Fragment { bytes: List<u8>, sure_size: Size } where sure_size <= bytes.size
+pub type Fragment { pub readonly bytes: List<u8>, pub readonly sure_size: Size }
+  where sure_size <= bytes.size
+  claim archive_may_have_written(@bytes, @sure_size)
+
+  // However that rule changes, only a few bytes are ever in doubt, apart from a From line's quotes.
+  claim @bytes[@sure_size..].trim_start_chars(">").size <= "X-Mozilla-Status2".size
+
+// All that a doubtful ending may be: the last line ending, or an unfinished last line that the
+// archive may have begun. The empty line before a separator goes with it.
+spec fn archive_may_have_written(bytes: [u8], start: Int) -> Bool {
+  before = bytes[..start]
+  ending = bytes[start..]
+  if ending.is_empty() or ending == "\n".bytes or ending == "\r\n".bytes { return true }
+  if not (before.is_empty() or before.ends_with("\n")) { return false }
+
+  is_in_header = not bytes.contains("\n\n") and not bytes.contains("\n\r\n")
+  "\nFrom ".bytes.starts_with(ending)
+    or "\r\nFrom ".bytes.starts_with(ending)
+    or starts_archive_line(ending, is_in_header)
+}
+
+// Whether it's the start of an empty line, of a quoted "From " or of one of the archive's fields.
+spec fn starts_archive_line(line: [u8], is_in_header: Bool) -> Bool {
+  line == "\r".bytes
+    or "From ".bytes.starts_with(line.trim_start_chars(">"))
+    or (is_in_header and archive_fields.any(name => name.bytes.starts_with_no_case_ascii(line)))
+}
 
 // The fields that `mbox.Message.take_flags` removes.
 const archive_fields: List<Text> = [
@@ -12,14 +38,23 @@ const archive_fields: List<Text> = [
 ]
 
 pub fn Fragment.of(take stored: mbox.Message) -> Fragment {
-  _ = stored.take_flags()
-  sure_size = stored.bytes.size - doubtful_ending(stored.bytes).size
-  Fragment { bytes: take stored.bytes, sure_size }
+  claim result.bytes == without_archive_fields(old stored)
+
+  bytes = without_archive_fields(stored)
+  sure_size = bytes.size - doubtful_ending(bytes).size
+  Fragment { bytes, sure_size }
 }
 
 pub fn Fragment.sure_bytes(self) -> [u8] { @bytes[..@sure_size] }
 
+fn without_archive_fields(take stored: mbox.Message) -> List<u8> {
+  _ = stored.take_flags()
+  take stored.bytes
+}
+
 fn doubtful_ending(bytes: [u8]) -> [u8] {
+  claim result.size <= bytes.size and archive_may_have_written(bytes, bytes.size - result.size)
+
   // An mbox ends each message's last line, even one that was cut off.
   if bytes.ends_with("\r\n") { return bytes.last_items(2) }
   if bytes.ends_with("\n") { return bytes.last_items(1) }
@@ -38,6 +73,8 @@ fn doubtful_ending(bytes: [u8]) -> [u8] {
 
 // Returns an unfinished line if the archive may have written it, and otherwise nothing.
 fn doubtful_line(line: [u8], is_header: Bool) -> [u8] {
+  claim result.is_empty() or (result == line and starts_archive_line(line, is_header))
+
   may_be_empty_line = line == "\r".bytes
   may_be_quoted_from = "From ".bytes.starts_with(line.trim_start_chars(">"))
   may_be_archive_field =

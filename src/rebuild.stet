@@ -15,6 +15,11 @@ pub fn rebuild(fragments: [Fragment]) -> Rebuilt {
   // Nothing is guessed: no copy says otherwise, except in its doubtful ending.
   claim every fragment in fragments { agree(fragment.bytes[..fragment.sure_size], result.bytes) }
 
+  // Even that ending is compared, unless another copy's sure bytes contradict it.
+  claim result.copies.size == fragments.size
+  claim every at, fragment in fragments { is_compared_as(fragment, result.copies[at], fragments) }
+  claim every one in result.copies { agree(one, result.bytes) }
+
   // The message only stops short of a copy at a dispute, and a dispute is never made up.
   claim result.is_disputed
     or every fragment in fragments { fragment.sure_size <= result.bytes.size }
@@ -42,6 +47,15 @@ fn compared_bytes(fragment: Fragment, sure: [u8]) -> [u8] {
 
   overlap = min(fragment.bytes.size, sure.size)
   if fragment.bytes[..overlap] == sure[..overlap] { fragment.bytes } else { fragment.sure_bytes() }
+}
+
+spec fn is_compared_as(fragment: Fragment, compared: [u8], fragments: [Fragment]) -> Bool {
+  is_contradicted = any other in fragments {
+    not agree(other.bytes[..other.sure_size], fragment.bytes)
+  }
+
+  compared == fragment.bytes
+    or (is_contradicted and compared == fragment.bytes[..fragment.sure_size])
 }
 
 spec fn all_agree(fragments: [Fragment]) -> Bool {
