@@ -18,19 +18,41 @@ pub table Cut | description: Str {
   in_base64   | "its Base64 is cut off or damaged"
 }
 
+// Whether the flaw means that something is missing, and not just that the message is badly written.
+pub fn Flaw.is_loss(self) -> Bool {
+  match self {
+    :disputed | :cut(_) => true
+    :malformed(:missing_final_boundary | :boundary_not_found | :partial_message) => true
+    :malformed(:too_deep | :header_too_long | :too_many_parts) => false
+    :malformed(:stray_line | :early_final_boundary) => false
+  }
+}
+
+// Whether the message plainly lacks something, whatever else is wrong with it.
+pub spec fn stops_short(bytes: [u8], is_disputed: Bool, problems: [mime.RecoverableError]) -> Bool {
+  is_disputed
+    or not bytes.ends_with("\n")
+    or problems.has(:missing_final_boundary)
+    or problems.has(:boundary_not_found)
+    or problems.has(:partial_message)
+}
+
 // Returns nothing if the message is complete.
 pub fn find_flaws(bytes: [u8], is_disputed: Bool) -> List<Flaw> {
   claim if result.is_empty() { mime.parse(bytes, parse_limits).1.is_empty() }
 
   // Nobody is told that they have the whole message when it stops at a dispute or in mid-line.
   claim if result.is_empty() { not is_disputed and bytes.ends_with("\n") }
+  claim result.has(:disputed) == is_disputed
+  claim if stops_short(bytes, is_disputed, mime.parse(bytes, parse_limits).1) {
+    any flaw in result { flaw.is_loss() }
+  }
 
   (message, problems) = mime.parse(bytes, parse_limits)
   var flaws = List<Flaw>()
   if is_disputed { flaws.push(:disputed) }
   if find_cut(bytes, message) is some(cut) { flaws.push(:cut(cut)) }
-  for problem in problems { flaws.push(:malformed(problem)) }
-  flaws
+  flaws + problems.map(problem => Flaw.malformed(problem))
 }
 
 // Whether the empty line that ends the part's header is there.

@@ -10,12 +10,36 @@ pub data Label { number: List<Int>, content_type: Text?, file_name: Text? }
 
 // Something that a rebuilt message lacks. `unseen_parts` are any that a closing boundary would have
 // come after, when no copy has that boundary.
-pub type Gap = rest_of_header | body | rest_of(Label) | all_of(Label) | unseen_parts
+pub type Gap =
+  | rest_of_header
+  | body
+  | rest_of(Label)
+  | all_of(Label)
+  | unseen_parts
+  | closing_boundary
+  | ending
+  | other_pieces
 
 // Returns the gaps in the order that they'd have in the message.
 pub fn find_gaps(rebuilt: Rebuilt, flaws: [Flaw]) -> List<Gap> {
+  claim if flaws.is_empty() { result.is_empty() }
+  claim if any flaw in flaws { flaw.is_loss() } { not result.is_empty() }
+
   if flaws.is_empty() { return [] }
 
+  var gaps = find_missing_parts(rebuilt, flaws)
+  if flaws.has(:malformed(:partial_message)) { gaps.push(:other_pieces) }
+
+  // The parts may all be there, when a message stops in or after the boundary that closes them.
+  if gaps.is_empty() and flaws.any(flaw => flaw.is_loss()) {
+    is_unclosed = flaws.has(:malformed(:missing_final_boundary))
+    gaps.push(if is_unclosed { :closing_boundary } else { :ending })
+  }
+
+  gaps
+}
+
+fn find_missing_parts(rebuilt: Rebuilt, flaws: [Flaw]) -> List<Gap> {
   size = rebuilt.bytes.size
   var gaps = List<Gap>()
   if flaws.has(:cut(:in_header)) {
@@ -97,6 +121,9 @@ pub fn Gap.description(self) -> Text {
     :rest_of(label) => "the rest of {label.description()}"
     :all_of(label) => label.description()
     :unseen_parts => "a closing boundary, and any other parts before it"
+    :closing_boundary => "a closing boundary"
+    :ending => "the end of the message"
+    :other_pieces => "the other pieces that the message was sent in"
   }
 }
 

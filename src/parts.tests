@@ -29,6 +29,7 @@ const letter = """
 const html = "part 1.2 (text/html)"
 const pdf = "part 2 (application/pdf, minutes.pdf)"
 const unseen = "a closing boundary, and any other parts before it"
+const pieces = "the other pieces that the message was sent in"
 
 fn cut_before(text: Str) -> Text { letter.cut_text(text).0 }
 
@@ -63,4 +64,28 @@ test "the copies show which parts come after a dispute" {
   expect gaps_in([letter, letter.replace("Minutes", "Agenda")])
     == ["the rest of the header", "part 1.1 (text/plain)", html, pdf]
   expect gaps_in(["To: a\n\nhi\n", "To: a\n\nbye\n"]) == ["part 1 (text/plain)"]
+}
+
+test "a message that has all its parts may still lack its end" {
+  expect gaps_in([letter, letter.replace("\n--outer--", "\r\n--outer--")]) == ["a closing boundary"]
+  expect gaps_in(["{letter}\n", letter.replace("--outer--", "--outer-- ")])
+    == ["the end of the message"]
+  expect gaps_in(["{letter}Bye\n", "{letter}Ciao\n"]) == ["the end of the message"]
+  expect gaps_in([letter.trim_suffix("\n")]) == ["the end of the message"]
+  expect gaps_in(["{letter}By"]) == ["the end of the message"]
+}
+
+test "one piece of a message that was split up lacks the others" {
+  piece = "Content-Type: message/partial; id=a; number=1\n\nTo: a\n"
+  expect gaps_in([piece]) == [pieces]
+  expect gaps_in(["{piece}Subj"]) == ["the rest of part 1 (message/partial)", pieces]
+}
+
+test "wherever a message is cut or disputed, something is missing" {
+  for at in 0..letter.size {
+    expect gaps_in([letter[..at]]) != []
+    for inserted in ["#", " ", "\r", "\n", "-"] {
+      expect gaps_in(["{letter}Bye\n", "{letter[..at]}{inserted}{letter[at..]}Bye\n"]) != []
+    }
+  }
 }
