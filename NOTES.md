@@ -10,9 +10,15 @@
   from the start of the message, so a copy with one more Received line is disputed there, and the
   rebuilt message ends there, even if that leaves it empty. The same goes for LF against CR LF, and
   for two messages that share a Message-ID. Keep the old archives.
+- **Whose is the ">" of a ">From " line, in a copy with a Content-Length field?** Mutt and Dovecot
+  write that field and don't quote, but other programs quote and keep a sender's field. The body is
+  taken as it's stored if the length fits, and is unquoted if not. A cut can change which it is, so
+  where that ends in a dispute, such a copy is read the other way if that gets further. A copy
+  that's cut and has no fuller one to go by may still gain or lose a ">" on those lines.
 - **Is a clean parse enough to be complete?** The spec only says that it's needed. A message with
   no parts nearly always parses, so any other sign of a cut also makes it incomplete. If it shows
   none, it's called complete, though it may have been cut at what now looks like the end of a line.
+  A Content-Length that's too long isn't taken for such a sign, since senders' are often wrong.
 
 ## Rules that must always hold
 1. No byte is made up: each byte of a rebuilt message is in some copy, at the same offset.
@@ -35,6 +41,8 @@
   does. If no copy contradicts them they're kept, and the message is incomplete.
 - An archive's unfinished last line that starts with "From " is taken for a separator. It's left
   out, with a warning on standard error.
+- Once a cut has spoiled its Content-Length, an unquoted body ends at any line of its own that looks
+  like a separator, and the rest is read as another message.
 - Message-IDs are compared exactly, apart from whitespace and comments. The first one counts.
 - A copy with no Message-ID, or with one that's cut off, is a message of its own. It's merged only
   with copies that are the same as it.

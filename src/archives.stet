@@ -5,6 +5,7 @@ import system
 import extra/mbox
 import ./fragments { Fragment }
 import ./identity { Identity }
+import ./readings { Readings }
 
 // No line of mail is longer than this (RFC 5322), so nor is a separator.
 const max_separator_bytes = 1000
@@ -51,16 +52,15 @@ pub fn list_messages(archives: [Archive]) -> List<Entry> {
 
 // Returns the message's copies, in the order of its places.
 pub fn read_copies(entry: Entry) -> List<Fragment> {
-  entry.places.map(place => {
-    file = io.open(place.archive.path)
-    raw = file.read_exact(place.start, place.size) else fail file.error(:changed)
-    var messages = mbox.parse(raw) catch mbox.FormatError(_) { fail file.error(:changed) }
-    if messages.size != 1 { fail file.error(:changed) }
+  readings.choose(entry.places.map(place => read_copy(place, entry.identity)))
+}
 
-    fragment = Fragment.of(messages.remove(0))
-    if Identity.of(fragment.bytes) != entry.identity { fail file.error(:changed) }
-    fragment
-  })
+fn read_copy(place: Place, identity: Identity) -> Readings {
+  file = io.open(place.archive.path)
+  stored = file.read_exact(place.start, place.size) else fail file.error(:changed)
+  found = readings.read(stored) else fail file.error(:changed)
+  if Identity.of(found[0].bytes) != identity { fail file.error(:changed) }
+  found
 }
 
 fn each_message(archive: Archive, visit: fn(take Place, take mbox.Message)) {

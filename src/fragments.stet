@@ -19,15 +19,15 @@ spec fn archive_may_have_written(bytes: [u8], start: Int) -> Bool {
   if not (before.is_empty() or before.ends_with("\n")) { return false }
 
   is_in_header = not bytes.contains("\n\n") and not bytes.contains("\n\r\n")
-  "\nFrom ".bytes.starts_with(ending)
-    or "\r\nFrom ".bytes.starts_with(ending)
+  "\nFrom".bytes.starts_with(ending)
+    or "\r\nFrom".bytes.starts_with(ending)
     or starts_archive_line(ending, is_in_header)
 }
 
 // Whether it's the start of an empty line, of a quoted "From " or of one of the archive's fields.
 spec fn starts_archive_line(line: [u8], is_in_header: Bool) -> Bool {
   line == "\r".bytes
-    or "From ".bytes.starts_with(line.trim_start_chars(">"))
+    or "From".bytes.starts_with(line.trim_start_chars(">"))
     or (is_in_header and archive_fields.any(name => name.bytes.starts_with_no_case_ascii(line)))
 }
 
@@ -62,7 +62,7 @@ fn doubtful_ending(bytes: [u8]) -> [u8] {
   // So the archive itself was cut off here, perhaps in something of its own that's now too short to
   // recognize.
   (before, some(line)) = bytes.cut_last('\n') else return doubtful_line(bytes, is_header: true)
-  if "From ".bytes.starts_with(line) {
+  if "From".bytes.starts_with(line) {
     // It may be the next separator line, with the empty line that comes before one.
     if before.ends_with("\n") { return bytes.last_items(line.size + 1) }
     if before.ends_with("\n\r") { return bytes.last_items(line.size + 2) }
@@ -76,7 +76,7 @@ fn doubtful_line(line: [u8], is_header: Bool) -> [u8] {
   claim result.is_empty() or (result == line and starts_archive_line(line, is_header))
 
   may_be_empty_line = line == "\r".bytes
-  may_be_quoted_from = "From ".bytes.starts_with(line.trim_start_chars(">"))
+  may_be_quoted_from = "From".bytes.starts_with(line.trim_start_chars(">"))
   may_be_archive_field =
     is_header and archive_fields.any(name => name.bytes.starts_with_no_case_ascii(line))
 

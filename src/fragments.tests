@@ -30,3 +30,8 @@ test "any other unfinished line is the message's own" {
     each("To: a\nSubj", "To: a\n\nStat", "To: a\r\n\r\nStat", "To: a\n\n> hi", "To: a\n\nFri")
   expect marked(stored) == "{stored}|"
 }
+
+test "a quoted line is no longer in doubt once the reader has recognized it" {
+  stored = each("To: a\n\nFrom ", "To: a\n\nhi\n>From ")
+  expect marked(stored) == "{stored}|"
+}

@@ -92,6 +92,33 @@ test "an archive that's cut at any byte takes nothing from a whole one" with sce
   })
 }
 
+test "a cut is no dispute when it decides whether a Content-Length fits" with scenarios {
+  line_end = each("\n", "\r\n")
+  body = each(">From me\nFrom you\nbye\n", ">From me\n\n{tuesday}bye\n").replace("\n", line_end)
+  quoted = body.replace("From ", ">From ")
+
+  // The length only fits the quoted body once that's cut, and only fits the other until it is.
+  header = "Message-ID: <1>\nContent-Length: {body.size}\n\n".replace("\n", line_end)
+  first = "{monday}{header}{each(body, quoted)}{line_end}"
+  whole = "{first}{tuesday}Message-ID: <2>\n\nhi\n\n"
+  message = "Message-ID: <1>{line_end}{line_end}{body}"
+  with_archives(whole, "", () => {
+    for size in monday.size + "Message-ID: <1>".size..=first.size + "From bob".size {
+      write_file("b", whole[..size])
+      report = run_command("a b -o new{size}").stdout
+      expect not report.contains("disputed")
+
+      // The first bytes after a message can't be told from more of it.
+      saved = mbox.parse(read_file("new{size}") else panic("it's saved"))[0].bytes
+      expect saved.starts_with(message)
+      is_doubtful = whole[..size] == first.trim_suffix("\n") or 0 < size - first.size < "From ".size
+      if not is_doubtful {
+        expect saved == message.bytes and report.starts_with("<1>: complete")
+      }
+    }
+  })
+}
+
 test "the report says what each copy gave, what's disputed and what's missing" with scenarios {
   parts =
     "Content-Type: multipart/mixed; boundary=b\n\n--b\n\none\n--b\nContent-Type: image/png\n\nxy"
