@@ -52,10 +52,29 @@ pub fn list_messages(archives: [Archive]) -> List<Entry> {
 
 // Returns the message's copies, in the order of its places.
 pub fn read_copies(entry: Entry) -> List<Fragment> {
-  readings.choose(entry.places.map(place => read_copy(place, entry.identity)))
+  claim if succeeds { result.size == entry.places.size }
+  claim if succeeds {
+    every at, place in entry.places {
+      any read_copy(source, _) returned found { source == place and found.has(result[at]) }
+    }
+  }
+
+  var copies = List<Readings>()
+  for done, place in entry.places {
+    invariant copies.size == done
+    invariant every at in 0..done {
+      any read_copy(source, _) returned found { source == entry.places[at] and found == copies[at] }
+    }
+
+    copies.push(read_copy(place, entry.identity))
+  }
+
+  readings.choose(copies)
 }
 
 fn read_copy(place: Place, identity: Identity) -> Readings {
+  claim if succeeds { Identity.of(result[0].bytes) == identity }
+
   file = io.open(place.archive.path)
   stored = file.read_exact(place.start, place.size) else fail file.error(:changed)
   found = readings.read(stored) else fail file.error(:changed)

@@ -4,7 +4,7 @@ import io
 import extra/mbox
 import ./archives { Archive, Entry }
 import ./rebuild { rebuild }
-import ./report { Report }
+import ./report { Report, is_complete }
 
 // Rebuilds truncated messages from their copies in several mbox files.
 data Options {
@@ -17,6 +17,17 @@ type Files = List<cli.File> where it.size > 0
 Options is cli.Cli { archives as "ARCHIVE", out as "-o --out FILE" }
 
 fn main() -> u8 {
+  // The exit code tells the truth about the report, and it's that report that's printed.
+  claim every reassemble(_, _) returned report {
+    result == 3 or result == if report.incomplete == 0 { 0 } else { 1 }
+  }
+
+  claim reassemble called or cli.read<Options> failed _
+  claim if reassemble failed _ { result == 2 }
+  claim before io.write_stdout(printed) {
+    last reassemble returned report and printed == report.text().bytes
+  }
+
   options = cli.read<Options>("reassemble") catch e { return cli.report(e) }
   report = reassemble(in_name_order(options.archives), options.out.path()) catch e {
     return io.report(2, "reassemble: {e}")
@@ -39,21 +50,55 @@ fn in_name_order(files: [cli.File]) -> List<Archive> {
 }
 
 fn reassemble(sources: [Archive], out: Path) -> Report {
+  // Each message is rebuilt from the copies that were read for it, and is reported as it's saved.
+  claim before Report.add(_, entry, rebuilt) {
+    last archives.read_copies(entry) returned fragments and rebuilt == rebuild(fragments)
+  }
+
+  claim before mbox.write(message, _) {
+    last archives.read_copies(_) returned fragments and message.bytes == rebuild(fragments).bytes
+  }
+
+  // No message goes uncounted, and the count of incomplete ones is 0 only if there are none.
+  claim if succeeds {
+    last archives.list_messages(sources) returned entries
+      and result.complete + result.incomplete == entries.size
+  }
+
+  claim if succeeds { (result.incomplete == 0) == is_all_complete() }
+
   refuse_to_replace(out)
   entries = archives.list_messages(sources)
   var report = Report()
   io.save_with(out, add => {
-    for entry in entries {
-      fragments = archives.read_copies(entry)
-      rebuilt = rebuild(fragments)
-      report.add(entry, rebuilt)
-      add(mbox_record(entry, take rebuilt.bytes))
-    }
-
+    report = write_messages(entries, add)
     refuse_to_replace(out)  // The work may have taken long enough for a file to appear there.
   })
 
   report
+}
+
+fn write_messages(entries: [Entry], add: fn([u8]) fails io.Error) -> Report {
+  claim if succeeds { result.complete + result.incomplete == entries.size }
+  claim if succeeds { (result.incomplete == 0) == is_all_complete() }
+
+  var report = Report()
+  for done, entry in entries {
+    invariant report.complete + report.incomplete == done and report.incomplete >= 0
+    invariant (report.incomplete == 0) == is_all_complete()
+
+    fragments = archives.read_copies(entry)
+    rebuilt = rebuild(fragments)
+    report.add(entry, rebuilt)
+    add(mbox_record(entry, take rebuilt.bytes))
+  }
+
+  report
+}
+
+// Whether the copies of each message that has been read so far make a complete one.
+spec fn is_all_complete() -> Bool {
+  every archives.read_copies(_) returned fragments { is_complete(rebuild(fragments)) }
 }
 
 fn refuse_to_replace(out: Path) {

@@ -1,7 +1,8 @@
 // Words what became of each message.
 import printf
+import extra/mime
 import ./archives { Entry, Place }
-import ./flaws { find_flaws }
+import ./flaws { Flaw, find_flaws, parse_limits, stops_short }
 import ./identity { Identity }
 import ./parts { find_gaps }
 import ./rebuild { Rebuilt }
@@ -9,30 +10,60 @@ import ./rebuild { Rebuilt }
 // How much of each copy is shown at a dispute.
 const excerpt_bytes = 24
 
-pub type Report { lines: List<Text> = [], complete: Int = 0, pub readonly incomplete: Int = 0 }
+pub type Report {
+  lines: List<Text> = [],
+  pub readonly complete: Int = 0,
+  pub readonly incomplete: Int = 0,
+}
 
 pub fn Report.new() -> Report { Report {} }
 
+pub spec fn is_complete(rebuilt: Rebuilt) -> Bool {
+  find_flaws(rebuilt.bytes, rebuilt.is_disputed).is_empty()
+}
+
 // `rebuilt` has to have a copy for each of the entry's places, in the same order.
 pub fn Report.add(edit self, entry: Entry, rebuilt: Rebuilt) {
-  require rebuilt.copies.size == entry.places.size
+  proved require rebuilt.copies.size == entry.places.size
+  claim @complete == old @complete + if is_complete(rebuilt) { 1 } else { 0 }
+  claim @incomplete == old @incomplete + if is_complete(rebuilt) { 0 } else { 1 }
+  claim @lines
+    == old @lines + paragraph(entry, rebuilt, find_flaws(rebuilt.bytes, rebuilt.is_disputed))
+
+  // Nobody is left to wonder what a message lacks.
+  spec problems = mime.parse(rebuilt.bytes, parse_limits).1
+  claim if stops_short(rebuilt.bytes, rebuilt.is_disputed, problems) {
+    @lines[@lines.size - 2].starts_with("  missing: ")
+  }
 
   flaws = find_flaws(rebuilt.bytes, rebuilt.is_disputed)
   if flaws.is_empty() { @complete += 1 } else { @incomplete += 1 }
-  status = if flaws.is_empty() { "complete" } else { "incomplete" }
-  @lines.push("{title(entry.identity)}: {status}, {rebuilt.bytes.size.with_noun("byte")}")
-  @lines.append(contribution_lines(entry.places, rebuilt))
+  @lines.append(paragraph(entry, rebuilt, flaws))
+}
 
-  for flaw in flaws {
-    match flaw {
-      :disputed => @lines.append(dispute_lines(entry.places, rebuilt))
-      :cut(cut) => if not rebuilt.is_disputed { @lines.push("  problem: {cut.description}") }
-      :malformed(problem) => @lines.push("  problem: {problem}")
-    }
+fn paragraph(entry: Entry, rebuilt: Rebuilt, flaws: [Flaw]) -> List<Text> {
+  proved require rebuilt.copies.size == entry.places.size
+
+  // The heading says "complete" just when the check passes, and then comes a line for each copy.
+  spec status = if flaws.is_empty() { "complete" } else { "incomplete" }
+  claim result.size >= entry.places.size + 2
+  claim result[0] == "{title(entry.identity)}: {status}, {rebuilt.bytes.size.with_noun("byte")}"
+  claim result[1..1 + entry.places.size] == contribution_lines(entry.places, rebuilt)
+
+  // A complete message has no more to say, and one that lacks something always says so.
+  claim if flaws.is_empty() { result[1 + entry.places.size..] == [""] }
+  claim if any flaw in flaws { flaw.is_loss() } {
+    result[result.size - 2].starts_with("  missing: ")
   }
 
-  for gap in find_gaps(rebuilt, flaws) { @lines.push("  missing: {gap.description()}") }
-  @lines.push("")
+  verdict = if flaws.is_empty() { "complete" } else { "incomplete" }
+  heading = "{title(entry.identity)}: {verdict}, {rebuilt.bytes.size.with_noun("byte")}"
+  var lines: List<Text> = [heading]
+  lines.append(contribution_lines(entry.places, rebuilt))
+  lines.append(flaw_lines(entry.places, rebuilt, flaws))
+  lines.append(missing_lines(rebuilt, flaws))
+  lines.push("")
+  lines
 }
 
 // Whoever sent a message chose some of these words, so they mustn't add lines or reach the
@@ -54,6 +85,14 @@ fn title(identity: Identity) -> Text {
 // A copy contributes each byte of the message that it covers, so that none is favored over another
 // that has the same bytes.
 fn contribution_lines(places: [Place], rebuilt: Rebuilt) -> List<Text> {
+  proved require rebuilt.copies.size == places.size
+  claim result.size == places.size
+  claim every at, one in rebuilt.copies {
+    result[at].starts_with(
+      "  {name(places[at])}: contributed {min(one.size, rebuilt.bytes.size).with_commas()} of its {one.size.with_noun("byte")}"
+    )
+  }
+
   contributions = rebuilt.copies.map(one => min(one.size, rebuilt.bytes.size))
   ranked = contributions.sorted()
   runner_up = if ranked is [.., second, _] { second } else { rebuilt.bytes.size }
@@ -70,6 +109,29 @@ fn contribution_lines(places: [Place], rebuilt: Rebuilt) -> List<Text> {
   }
 
   lines
+}
+
+fn flaw_lines(places: [Place], rebuilt: Rebuilt, flaws: [Flaw]) -> List<Text> {
+  claim if flaws.is_empty() { result.is_empty() }
+
+  var lines = List<Text>()
+  for flaw in flaws {
+    match flaw {
+      :disputed => lines.append(dispute_lines(places, rebuilt))
+      :cut(cut) => if not rebuilt.is_disputed { lines.push("  problem: {cut.description}") }
+      :malformed(problem) => lines.push("  problem: {problem}")
+    }
+  }
+
+  lines
+}
+
+fn missing_lines(rebuilt: Rebuilt, flaws: [Flaw]) -> List<Text> {
+  claim every line in result { line.starts_with("  missing: ") }
+  claim if flaws.is_empty() { result.is_empty() }
+  claim if any flaw in flaws { flaw.is_loss() } { not result.is_empty() }
+
+  find_gaps(rebuilt, flaws).map(gap => "  missing: {gap.description()}")
 }
 
 fn dispute_lines(places: [Place], rebuilt: Rebuilt) -> List<Text> {
