@@ -16,6 +16,13 @@ type Files = List<cli.File> where it.size > 0
 
 Options is cli.Cli { archives as "ARCHIVE", out as "-o --out FILE" }
 
+// The archives are never changed. The only write is one whole save, to a name that was free.
+claim never uses files except [files.read, io.save_with]
+
+claim before io.save_with(path, _, _) {
+  last io.exists(path) returned false and not io.save_with called
+}
+
 fn main() -> u8 {
   // The exit code tells the truth about the report, and it's that report that's printed.
   claim every reassemble(_, _) returned report {
@@ -43,6 +50,15 @@ fn main() -> u8 {
 
 // The order on the command line mustn't show in the results, and nor must a repeat.
 fn in_name_order(files: [cli.File]) -> List<Archive> {
+  claim every at in 1..result.size { result[at - 1].name < result[at].name }
+  claim every file in files {
+    any archive in result { archive.name == file.text() }
+  }
+
+  claim every archive in result {
+    any file in files { archive.name == file.text() and archive.path == file.path() }
+  }
+
   var sorted = files.map(file => Archive { path: file.path(), name: file.text() })
   sorted.sort_by(archive => archive.name[..])
   sorted.dedup_by(archive => archive.name[..])
@@ -66,6 +82,12 @@ fn reassemble(sources: [Archive], out: Path) -> Report {
   }
 
   claim if succeeds { (result.incomplete == 0) == is_all_complete() }
+
+  // It only succeeds by saving to `out`, which was still free when the last message was written.
+  claim if succeeds { io.save_with(path: out) returned _ }
+  claim if succeeds {
+    after write_messages returned _ { io.exists(out) returned false }
+  }
 
   refuse_to_replace(out)
   entries = archives.list_messages(sources)
