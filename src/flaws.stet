@@ -61,12 +61,17 @@ pub fn has_whole_header(part: mime.Part) -> Bool {
   raw.ends_with("\n\n") or raw.ends_with("\n\r\n") or raw == "\n".bytes or raw == "\r\n".bytes
 }
 
-fn find_cut(bytes: [u8], message: mime.Part) -> Cut? {
-  if bytes.trim().is_empty() { return :in_header }
+// `message` is what the bytes parse as.
+pub fn ends_in_header(bytes: [u8], message: mime.Part) -> Bool {
+  if bytes.trim().is_empty() { return true }
 
   // A header that a stray line ends too soon is malformed, but it isn't cut if more lines follow.
   rest = message.body.cut('\n').1 else []
-  if not has_whole_header(message) and rest.is_empty() { return :in_header }
+  not has_whole_header(message) and rest.is_empty()
+}
+
+fn find_cut(bytes: [u8], message: mime.Part) -> Cut? {
+  if ends_in_header(bytes, message) { return :in_header }
   if not bytes.ends_with("\n") { return :in_line }
 
   // With no closing boundary to look for, this is all that can show a cut that an archive has

@@ -1,6 +1,6 @@
 // Finds a message's parts by their offsets, to say which ones a rebuilt message lacks.
 import extra/mime
-import ./flaws { Flaw, has_whole_header, parse_limits }
+import ./flaws { Flaw, ends_in_header, has_whole_header, parse_limits }
 import ./rebuild { Rebuilt }
 
 // A part with no parts of its own. It's numbered as in IMAP, so [2, 1] is the first part of the
@@ -41,19 +41,21 @@ pub fn find_gaps(rebuilt: Rebuilt, flaws: [Flaw]) -> List<Gap> {
 
 fn find_missing_parts(rebuilt: Rebuilt, flaws: [Flaw]) -> List<Gap> {
   size = rebuilt.bytes.size
-  var gaps = List<Gap>()
-  if flaws.has(:cut(:in_header)) {
-    gaps.push(:rest_of_header)
-    if not rebuilt.is_disputed { return gaps + [:body] }
-  }
 
   // The copies that go on past a dispute show what comes after it. Otherwise no copy has more than
   // the message does, and the part that's cut off is the one that runs to its end.
-  outlines: List<Outline> = if rebuilt.is_disputed {
+  var outlines: List<Outline> = if rebuilt.is_disputed {
     longer = rebuilt.copies.filter(one => one.size > size)
     longer.sorted_by(one => (-one.size, one)).map(one => Outline.of(one))
   } else {
     [Outline.of(rebuilt.bytes)]
+  }
+
+  var gaps = List<Gap>()
+  if flaws.has(:cut(:in_header)) {
+    outlines.retain(outline => not outline.ends_in_header)
+    if outlines.is_empty() { return [:rest_of_header, :body] }
+    gaps.push(:rest_of_header)
   }
 
   shows_cut = flaws.any(flaw => flaw is :cut(_))
@@ -82,7 +84,7 @@ fn find_missing_parts(rebuilt: Rebuilt, flaws: [Flaw]) -> List<Gap> {
 type Leaf { label: Label, start: Size, end: Size }
 
 // `is_unclosed` means that a closing boundary is missing.
-type Outline { leaves: List<Leaf>, is_unclosed: Bool }
+type Outline { leaves: List<Leaf>, is_unclosed: Bool, ends_in_header: Bool }
 
 fn Outline.of(bytes: [u8]) -> Outline {
   (message, problems) = mime.parse(bytes, parse_limits)
@@ -94,7 +96,7 @@ fn Outline.of(bytes: [u8]) -> Outline {
   }
 
   is_unclosed = problems.has(:missing_final_boundary) or problems.has(:boundary_not_found)
-  Outline { leaves, is_unclosed }
+  Outline { leaves, is_unclosed, ends_in_header: ends_in_header(bytes, message) }
 }
 
 // The parser limits the depth.

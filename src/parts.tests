@@ -89,3 +89,10 @@ test "wherever a message is cut or disputed, something is missing" {
     }
   }
 }
+
+test "a copy that ends in its header says nothing about the parts" {
+  agenda = letter.replace("Minutes", "Agenda").cut_text(each(": multi", "part/")).0
+  header = "the rest of the header"
+  expect gaps_in([cut_before("=outer"), agenda]) == [header, "the body"]
+  expect gaps_in([cut_before("ached"), agenda]) == [header, "part 1.1 (text/plain)", html, unseen]
+}
