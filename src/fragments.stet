@@ -48,8 +48,20 @@ pub fn Fragment.of(take stored: mbox.Message) -> Fragment {
 pub fn Fragment.sure_bytes(self) -> [u8] { @bytes[..@sure_size] }
 
 fn without_archive_fields(take stored: mbox.Message) -> List<u8> {
-  _ = stored.take_flags()
-  take stored.bytes
+  if not stored.bytes.starts_with("From ") {
+    _ = stored.take_flags()
+    return take stored.bytes
+  }
+
+  // `take_flags` can cut a field's text out of a folded From line, so it isn't shown that line.
+  var rest = stored.bytes[..]
+  while rest.starts_with("From ") or rest.starts_with(" ") or rest.starts_with("\t") {
+    rest = rest.cut('\n').1 else []
+  }
+
+  var message = mbox.Message { bytes: copy rest }
+  _ = message.take_flags()
+  stored.bytes[..stored.bytes.size - rest.size] + message.bytes
 }
 
 fn doubtful_ending(bytes: [u8]) -> [u8] {

@@ -9,6 +9,11 @@ test "the archive's own fields aren't part of a copy" {
   expect marked("To: a\n{name}: 1\nCc: b\n\n{name}: 2") == "To: a\nCc: b\n\n{name}: 2|"
 }
 
+test "a field is removed from its own line, even if a From line repeats it" {
+  start = "From - Content-Length: 1\n more\n"
+  expect marked("{start}Content-Length: 1\n\nhi") == "{start}\nhi|"
+}
+
 test "only the last line ending is in doubt" {
   expect marked("To: a\n\nhi\n") == "To: a\n\nhi|\n"
   expect marked("To: a\r\n\r\nhi\r\n") == "To: a\r\n\r\nhi|\r\n"
