@@ -67,7 +67,7 @@ pub fn ends_in_header(bytes: [u8], message: mime.Part) -> Bool {
 
   // A header that a stray line ends too soon is malformed, but it isn't cut if more lines follow.
   rest = message.body.cut('\n').1 else []
-  not has_whole_header(message) and rest.is_empty()
+  not has_whole_header(message) and (rest.is_empty() or rest == "\r".bytes)
 }
 
 fn find_cut(bytes: [u8], message: mime.Part) -> Cut? {

@@ -17,7 +17,7 @@ test "a multipart message is incomplete wherever it's cut, even if the line is t
 test "a message with no parts is incomplete if it shows any sign of a cut" {
   expect find_flaws("", is_disputed: false) == [:cut(:in_header)]
   expect find_flaws("To: a\n", is_disputed: false) == [:cut(:in_header)]
-  expect find_flaws("To: a\nSubj", is_disputed: false)
+  expect find_flaws(each("To: a\nSubj", "To: a\r\nSubj\r\n\r"), is_disputed: false)
     == [:cut(:in_header), :malformed(:stray_line)]
   expect find_flaws("To: a\n\nh", is_disputed: false) == [:cut(:in_line)]
   body = each("aGVsb", "aGVsbG", "aGVsbG8")

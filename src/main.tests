@@ -2,8 +2,10 @@
 import extra/mbox
 import extra/mime
 import server/scenarios {
-  CommandResult, check_all_or_nothing, read_file, run_command, start_command, write_file,
+  CommandResult, check_all_or_nothing, read_file, remove_file, run_command, start_command,
+  write_file,
 }
+import ./model { Separator }
 
 const monday = "From ann@example.com Mon Jan  6 09:00:00 2020\n"
 const tuesday = "From bob@example.com Tue Jan  7 09:00:00 2020\n"
@@ -224,69 +226,147 @@ test "two runs that name the same new archive never mix their messages" with sce
 
 // ## Generated archives
 
+const two_parts = "--b\n\none\n--b\nContent-Type: image/png\n\ntwo\n--b--\nbye\n"
+
 table Letter | id: Str | rest: Str {
   plain      | "<1>"   | "To: c\n\nhi\n\nFrom me\n"
-  nested     | "<2>"   | "Content-Type: multipart/mixed; boundary=b\n\n--b\n\none\n--b\n\ntwo\n--b--\n"
+  nested     | "<2>"   | "Content-Type: multipart/mixed; boundary=b\n\n{two_parts}"
 }
 
-type Offset = Int where 0 <= it <= 80
+type Offset = Int where 0 <= it <= 110
+type Shelf = a | b | c
 
-// A copy of a letter. The offsets count from the line after its Message-ID.
-type Stored { letter: Letter, is_in_a: Bool, is_read: Bool, cut_at: Offset?, changed_at: Offset? }
+// The offsets count from the line after the Message-ID. `converted` has the other line ending.
+type Damage = intact | cut(Offset) | changed(Offset) | changed_and_cut(Offset, Offset) | converted
 
-fn Stored.text(self) -> Text {
-  var rest: Text = @letter.rest
-  if @changed_at is some(at) and at < rest.size { rest = "{rest[..at]}#{rest[at + 1..]}" }
-  if @cut_at is some(at) and at < rest.size { rest.truncate(at) }
-  "Message-ID: {@letter.id}\n{rest}"
+// A position in `model.archive_fields`.
+type Field = Int where 0 <= it < 9
+
+type Stored {
+  letter: Letter,
+  damage: Damage = :intact,
+  shelf: Shelf = :a,
+  separator: Separator = :cy_monday,
+  field_before_id: Field? = none,
+  field_after_id: Field? = none,
 }
 
-fn archive_of(copies: [Stored]) -> Text {
-  var archive = ""
-  for stored in copies {
-    text = stored.text().replace("\nFrom ", "\n>From ")
-    status = if stored.is_read { "Status: RO\n" } else { "" }
-    archive.add("{monday}{status}{text.trim_suffix("\n")}\n\n")
+type Copies = List<Stored> where it.size <= 6
+
+// `losses` has the number of bytes that each archive has lost from its end. The first to go are
+// those of a further message's separator line.
+type Mail { copies: Copies, is_crlf: Bool, losses: [Offset?; 3] = [none, none, none] }
+
+fn Stored.line_end(self, mail: Mail) -> Text {
+  if mail.is_crlf != (@damage is :converted) { "\r\n" } else { "\n" }
+}
+
+fn Stored.rest(self, mail: Mail) -> Text {
+  var rest = @letter.rest.replace("\n", @line_end(mail))
+  if @damage is :changed(at) | :changed_and_cut(at, _) and at < rest.size {
+    rest = "{rest[..at]}#{rest[at + 1..]}"
+  }
+
+  if @damage is :cut(at) | :changed_and_cut(_, at) { rest.truncate(at) }
+  rest
+}
+
+// The model can't tell what parts a copy has once one of its headers is garbled.
+fn Stored.may_garble_header(self, mail: Mail) -> Bool {
+  (:changed(at) | :changed_and_cut(at, _)) = @damage else return false
+  var end = 0
+  for line in model.lines_of(@letter.rest.replace("\n", @line_end(mail))) {
+    end += line.size
+    if at < end { return line.has(':') or line.is_blank() }
+  }
+
+  false
+}
+
+fn field_line(field: Field?, line_end: Str) -> Text {
+  if field is some(at) { "{model.archive_fields[at]}: 9999{line_end}" } else { "" }
+}
+
+fn Mail.archive(self, shelf: Shelf) -> Text {
+  var archive = "", last_id_end = 0
+  for stored in @copies.filter(one => one.shelf == shelf) {
+    line_end = stored.line_end(self)
+    archive.add("{stored.separator.line()}{line_end}{field_line(stored.field_before_id, line_end)}")
+    archive.add("Message-ID: {stored.letter.id}{line_end}")
+    last_id_end = archive.size
+    archive.add(field_line(stored.field_after_id, line_end))
+    archive.add(stored.rest(self).replace("\nFrom ", "\n>From "))
+    if not archive.ends_with("\n") { archive.add(line_end) }
+    archive.add(line_end)
+  }
+
+  if @losses[Int(shelf)] is some(loss) and not archive.is_empty() {
+    archive.add("From bob")
+    archive.truncate(max(archive.size - loss, last_id_end))
   }
 
   archive
 }
 
-// Follows the spec one offset at a time. Once it's in an mbox, a copy ends with a line ending
-// whether it had one or not, so that byte isn't evidence. Also returns whether there's a dispute.
-fn model(copies: [Text]) -> (Text, Bool) {
-  var message = ""
-  loop {
-    votes = Set.of(copies.filter_map(one => one.trim_suffix("\n").get(message.size))).keys()
-    if votes.is_empty() { return (message + "\n", false) }
-    if votes.size > 1 { return (message, true) }
-    message.push(votes[0])
+fn expect_model(mail: Mail) {
+  archives: List<(Text, Text)> = Shelf.all.map(shelf => ("{shelf.name}", mail.archive(shelf)))
+  for (name, archive) in archives { write_file(name, archive) }
+  result = run_command("a b c -o abc")
+  expect run_command("c a b a -o cab") == result
+  expect read_file("cab") == read_file("abc")
+
+  messages = model.reassemble(archives)
+  saved = mbox.parse(read_file("abc") else panic("it's saved"))
+  expect saved.size == messages.size
+  for index, message in messages {
+    expect saved[index].bytes == "{message.text.trim_suffix("\n")}\n".bytes
+    expect saved[index].sender == message.separator.sender
+    expect saved[index].received_at == message.separator.saved_date()
   }
+
+  complete = messages.count(message => message.is_complete)
+  expect result.exit_code == if complete == messages.size { 0 } else { 1 }
+
+  total = "{messages.size.with_noun("message")}: {complete} complete, {messages.size - complete} incomplete"
+  expected = messages.flat_map(message => message.report + [""]) + [total]
+  skips_parts = mail.copies.any(stored => stored.may_garble_header(mail))
+  expect modeled_lines(result.stdout, skips_parts)
+    == modeled_lines(expected.join("\n"), skips_parts)
+
+  for (name, archive) in archives { expect read_file(name) == archive }
+  remove_file("abc")
+  remove_file("cab")
 }
 
-test "matches a model of the spec, in either order" (copies: List<Stored>) with scenarios {
-  a = archive_of(copies.filter(stored => stored.is_in_a))
-  b = archive_of(copies.filter(stored => not stored.is_in_a))
-  with_archives(a, b, () => {
-    result = run_command("a b -o ab")
-    expect run_command("b a -o ba") == result
-    expect read_file("ba") == read_file("ab")
+fn modeled_lines(report: Str, skips_parts: Bool) -> List<Text> {
+  lines = report.lines().filter(line => not line.starts_with("  problem: "))
+  lines.filter(line => not (skips_parts and line.starts_with("  missing: "))).map(line => "{line}")
+}
 
-    saved = mbox.parse(read_file("ab") else panic("it's saved"))
-    letters = Letter.all.filter(letter => copies.any(stored => stored.letter == letter))
-    expect saved.size == letters.size
-    for index, letter in letters {
-      own = copies.filter(stored => stored.letter == letter).map(stored => stored.text())
-      (message, is_disputed) = model(own)
-      expect saved[index].bytes == "{message.trim_suffix("\n")}\n".bytes
+test "matches a model of the spec, in any order" (mail: Mail) with scenarios {
+  with_archives("", "", () => expect_model(mail))
+}
 
-      is_complete = result.stdout.contains("{letter.id}: complete")
-      if is_complete {
-        expect not is_disputed and mime.parse(saved[index].bytes, mime.Limits {}).1 == []
-      } else {
-        expect result.exit_code == 1
-        expect is_disputed or message != "Message-ID: {letter.id}\n{letter.rest}"
-      }
+// Generated offsets are mostly small, so these try each one.
+test "matches the model wherever a copy or its archive is cut" with scenarios {
+  letter = each(Letter.all)
+  is_crlf = each(false, true)
+  with_archives("", "", () => {
+    for at in 0..=110 {
+      expect_model(Mail { copies: [Stored { letter, damage: :cut(at) }], is_crlf })
+      losses: [Offset?; 3] = [at, none, none]
+      expect_model(Mail { copies: [Stored { letter, field_after_id: 7 }], is_crlf, losses })
+    }
+  })
+}
+
+test "matches the model wherever two copies differ" with scenarios {
+  letter = each(Letter.all)
+  is_crlf = each(false, true)
+  with_archives("", "", () => {
+    for at in 0..=110 {
+      changed = Stored { letter, damage: :changed(at), shelf: :b }
+      expect_model(Mail { copies: [Stored { letter }, changed], is_crlf })
     }
   })
 }
