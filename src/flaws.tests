@@ -24,6 +24,10 @@ test "a message with no parts is incomplete if it shows any sign of a cut" {
   expect find_flaws("{base64_header}{body}\n", is_disputed: false) == [:cut(:in_base64)]
 }
 
+test "a multipart's own body is never taken for Base64" {
+  expect find_flaws("Content-Transfer-Encoding: base64\n{multipart}", is_disputed: false) == []
+}
+
 test "a malformed message is incomplete" {
   expect find_flaws("To: a\nDear Ann,\n\nhi\n", is_disputed: false) == [:malformed(:stray_line)]
 }

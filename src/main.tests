@@ -50,6 +50,15 @@ test "mail with no Message-ID is kept, once" with scenarios {
 test "a folder's own data isn't mail, and an archive may be empty" with scenarios {
   folder_data = "X-IMAP: 1 2\nSubject: DON'T DELETE THIS MESSAGE -- FOLDER INTERNAL DATA\n\nhi\n\n"
   expect_archive("{monday}{folder_data}", "", "")
+
+  // Anywhere else, it's a message that someone sent.
+  archive = "{monday}To: c\n\nhi\n\n{tuesday}{folder_data}"
+  expect_archive(archive, "", archive)
+}
+
+test "a long last line isn't taken for a separator, wherever it says From" with scenarios {
+  message = "{monday}To: c\n\nxFrom {"y".repeat(each(994..=996))}"
+  expect_archive(message, "", "{message}\n\n")
 }
 
 test "a separator line that's cut off isn't added to the message before it" with scenarios {
@@ -367,6 +376,10 @@ test "matches the model wherever two copies differ" with scenarios {
     for at in 0..=110 {
       changed = Stored { letter, damage: :changed(at), shelf: :b }
       expect_model(Mail { copies: [Stored { letter }, changed], is_crlf })
+
+      // A third copy that ends just there has no part in the dispute.
+      cut = Stored { letter, damage: :cut(at), shelf: :c }
+      expect_model(Mail { copies: [Stored { letter }, changed, cut], is_crlf })
     }
   })
 }

@@ -55,7 +55,7 @@ test "a real dispute is still found, at its own offset" {
 }
 
 test "without a length in the header, a quote counts like any other byte" {
-  start = "To: e\n\nContent-Length: 9\n"
+  start = "To: e\n\nContent-Length: 9\n".replace("\n", each("\n", "\r\n"))
   expect rebuilt(["{separator}{start}>From b\n\n", "{separator}{start}>>From b\n\n"])
     == (start, true)
 }
@@ -63,6 +63,13 @@ test "without a length in the header, a quote counts like any other byte" {
 test "a length doesn't excuse a quote on any other line" {
   start = "{separator}Content-Length: 1\nTo: e\n\n>From b\n"
   expect rebuilt(["{start}>c\n\n", "{start}c\n\n"]) == ("To: e\n\nFrom b\n", true)
+}
+
+test "a body isn't shortened to get past a dispute" {
+  start = "\n>From b\n\n{separator}"
+  stored = "{separator}Content-Length: {start.size + 1}\n{start}"
+  expect read("{stored}c\n\n")?.size == 1
+  expect rebuilt(["{stored}c\n\n", "{stored}d\n\n"]) == (start, true)
 }
 
 test "anything but one message is refused" {
