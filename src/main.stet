@@ -29,6 +29,9 @@ fn main() -> u8 {
     result == 3 or result == if report.incomplete == 0 { 0 } else { 1 }
   }
 
+  claim if io.write_stdout returned _ { result != 3 }
+  claim after reassemble returned _ { io.write_stdout called }
+
   claim reassemble called or cli.read<Options> failed _
   claim if reassemble failed _ { result == 2 }
   claim before io.write_stdout(printed) {
@@ -101,12 +104,16 @@ fn reassemble(sources: [Archive], out: Path) -> Report {
 }
 
 fn write_messages(entries: [Entry], add: fn([u8]) fails io.Error) -> Report {
+  // Each message has one turn, in order.
+  claim before Report.add(_, entry, _) { entries.get(Report.add.calls.size) == entry }
+  claim if succeeds { mbox.write.calls.size == entries.size }
   claim if succeeds { result.complete + result.incomplete == entries.size }
   claim if succeeds { (result.incomplete == 0) == is_all_complete() }
 
   var report = Report()
   for done, entry in entries {
     invariant report.complete + report.incomplete == done and report.incomplete >= 0
+    invariant Report.add.calls.size == done and mbox.write.calls.size == done
     invariant (report.incomplete == 0) == is_all_complete()
 
     fragments = archives.read_copies(entry)
