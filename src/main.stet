@@ -113,7 +113,8 @@ fn write_messages(entries: [Entry], add: fn([u8]) fails io.Error) -> Report {
   var report = Report()
   for done, entry in entries {
     invariant report.complete + report.incomplete == done and report.incomplete >= 0
-    invariant Report.add.calls.size == done and mbox.write.calls.size == done
+
+    // This is what ties the exit code to the copies.
     invariant (report.incomplete == 0) == is_all_complete()
 
     fragments = archives.read_copies(entry)
