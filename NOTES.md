@@ -29,7 +29,7 @@
 4. The order in which the archives are listed makes no difference.
 5. A message is called complete only when parsing it reports no problems.
 6. My archives are never changed, and the new one appears whole or not at all.
-7. A message that's cut or disputed has a "missing:" line in the report, and a complete one has none.
+7. A message that shows a cut or a dispute has a "missing:" line, and a complete one has none.
 
 ## Other rules
 - The archive's own fields are Status, X-Status, X-Keywords, X-UID, X-IMAPbase, Content-Length,
