@@ -130,6 +130,17 @@ test "a cut is no dispute when it decides whether a Content-Length fits" with sc
   })
 }
 
+test "a cut copy's Content-Length doesn't take in the next message" with scenarios {
+  second = "{tuesday}Message-ID: <2>\n\ntwo\n"
+  body = "one\n{"x".repeat(second.size)}\n"
+  start = "{monday}Message-ID: <1>\nContent-Length: {body.size}\n\n"
+  expect_archive(
+    "{start}one\n\n{second}\n",
+    "{start}{body}\n",
+    "{monday}Message-ID: <1>\n\n{body}\n{second}\n",
+  )
+}
+
 test "the report says what each copy gave, what's disputed and what's missing" with scenarios {
   parts =
     "Content-Type: multipart/mixed; boundary=b\n\n--b\n\none\n--b\nContent-Type: image/png\n\nxy"
