@@ -395,6 +395,52 @@ test "matches the model wherever two copies differ" with scenarios {
   })
 }
 
+// ## Mail whose true bytes are known
+
+// `overrun` is how many of the next messages a cut copy's Content-Length happens to span.
+type Filed { letter: Letter, cut: Offset? = none, overrun: Overrun = 0 }
+type Overrun = Int where 0 <= it <= 2
+type Mailbox = List<Filed> where it.size <= 5
+
+fn Filed.whole(self, number: Int, line_end: Str) -> Text {
+  "{monday}Message-ID: <{number}>\n{@letter.rest.replace("\nFrom ", "\n>From ")}\n".replace(
+    "\n",
+    line_end,
+  )
+}
+
+// A cut always loses more than line endings, and never the Message-ID.
+fn Filed.stored(self, number: Int, line_end: Str, later: [Text]) -> Text {
+  whole = @whole(number, line_end)
+  cut = @cut else return whole
+  id_end = whole.cut('>').0.size + ">{line_end}".size
+  var rest: Text = whole[id_end..id_end + cut % (whole.trim_end().size - id_end)]
+  if not rest.ends_with("\n") { rest.add(line_end) }
+  rest.add(line_end)
+
+  body = "{line_end}{rest}".cut_text("{line_end}{line_end}").1 else panic("it has an empty line")
+  length = body.size + later.first_items(@overrun).sum(one => one.size) - line_end.size
+  "{whole[..id_end]}Content-Length: {length}{line_end}{rest}"
+}
+
+// One archive has all the mail, with some of it cut, and the other has just what was cut, but
+// whole.
+test "every message that an archive has whole is saved whole" (mailbox: Mailbox, is_crlf: Bool)
+    with scenarios {
+  line_end = if is_crlf { "\r\n" } else { "\n" }
+  var damaged = List<Text>(), spares = "", all = ""
+  for number, filed in reverse mailbox {
+    damaged.insert(0, filed.stored(number, line_end, damaged))
+    all.insert(0, filed.whole(number, line_end))
+    if filed.cut is not none { spares.add(filed.whole(number, line_end)) }
+  }
+
+  with_archives(damaged.join(""), spares, () => {
+    expect run_command("a b -o new").exit_code == 0
+    expect mbox.parse(read_file("new") else panic("it's saved")) == mbox.parse(all)
+  })
+}
+
 // The pieces that mean something to the mbox and MIME parsers.
 table Piece | text: Str {
   separator | monday
