@@ -45,6 +45,10 @@
   out, with a warning on standard error.
 - Once a cut has spoiled its Content-Length, an unquoted body ends at any line of its own that looks
   like a separator, and the rest is read as another message.
+- A cut copy's Content-Length may happen to end where a later message does. A separator line inside
+  it starts a new message if another copy goes on differently there, or if a message with a
+  Message-ID follows and the cut copy's closing boundary doesn't. Otherwise it stays in the body. If
+  the copy has no parts and a Message-ID follows, there's a warning on standard error.
 - Message-IDs are compared exactly, apart from whitespace and comments. The first one counts.
 - A copy with no Message-ID, or with one that's cut off, is a message of its own. It's merged only
   with copies that are the same as it.

@@ -6,6 +6,7 @@ import extra/mbox
 import ./fragments { Fragment }
 import ./identity { Identity }
 import ./readings { Readings }
+import ./separators
 
 // No line of mail is longer than this (RFC 5322), so nor is a separator.
 const max_separator_bytes = 1000
@@ -34,21 +35,88 @@ pub Unusable is Shown {
 
 // Returns the messages of all the archives, oldest first.
 pub fn list_messages(archives: [Archive]) -> List<Entry> {
-  var entries = Map<Identity, Entry>()
+  // The archives are listed again whenever a cut copy turns out to hide other messages.
+  var breaks = Breaks()
+  loop {
+    var listing = Listing.of(archives, breaks)
+    if listing.add_hidden_messages(edit breaks) { continue }
+
+    for warning in listing.warnings { Log.line("reassemble: {system.unquoted_line(warning)}") }
+    var messages = listing.entries.values()
+    messages.sort_by(entry => (entry.envelope.sort_key(), entry.identity.sort_key()))
+    return messages
+  }
+}
+
+// For each archive's name, where messages start that the mbox reader would pass over.
+type Breaks = Map<Text, List<Size>>
+
+// `suspects` are the copies that may hide other messages.
+type Listing {
+  entries: Map<Identity, Entry> = Map(),
+  suspects: List<Place> = [],
+  warnings: List<Text> = [],
+}
+
+fn Listing.of(archives: [Archive], breaks: Breaks) -> Listing {
+  var listing = Listing {}
   for archive in archives {
-    each_message(archive, (place, stored) => {
-      envelope = Envelope { sender: stored.sender, received_at: stored.received_at }
-      identity = Identity.of(Fragment.of(stored).bytes)
-      edit entry = entries.get_or_insert(identity, Entry { identity, envelope, places: [] })
-      if envelope.sort_key() < entry.envelope.sort_key() { entry.envelope = envelope }
-      entry.places.push(place)
-    })
+    listing.add_archive(archive, breaks.get(archive.name) else [])
   }
 
-  var messages = entries.values()
-  messages.sort_by(entry => (entry.envelope.sort_key(), entry.identity.sort_key()))
-  messages
+  listing
 }
+
+fn Listing.add_archive(edit self, archive: Archive, breaks: [Size]) {
+  file = io.open(archive.path)
+  if file.stat().kind is not :file { fail Unusable.not_a_file(archive.name) }
+
+  file.fail_if_changed(() => {
+    size = size_without_cut_separator(file)
+    if size < file.size() {
+      @warnings.push("{archive.name} is cut off in the From line of a message")
+    }
+
+    each_message(file, archive, breaks.sorted() + [size], (place, stored) => @add(place, stored))
+  }) catch mbox.FormatError(_) {
+    fail Unusable.not_an_mbox(archive.name)
+  }
+}
+
+fn Listing.add(edit self, take place: Place, take stored: mbox.Message) {
+  if separators.may_hide_messages(stored.bytes) { @suspects.push(place) }
+  if place.number == 1 and stored.is_folder_data() { return }
+
+  envelope = Envelope { sender: stored.sender, received_at: stored.received_at }
+  identity = Identity.of(Fragment.of(stored).bytes)
+  edit entry = @entries.get_or_insert(identity, Entry { identity, envelope, places: [] })
+  if envelope.sort_key() < entry.envelope.sort_key() { entry.envelope = envelope }
+  entry.places.push(place)
+}
+
+// Returns whether there were any.
+fn Listing.add_hidden_messages(edit self, edit breaks: Breaks) -> Bool {
+  var has_found = false
+  for place in @suspects {
+    hidden = separators.find_hidden(read_stored(place), identity => {
+      entry = @entries.get(identity) else return []
+      entry.places.map(other => read_copy(other, identity))
+    })
+
+    for start in hidden.starts {
+      breaks.get_or_insert(place.archive.name, []).push(place.start + start)
+      has_found = true
+    }
+
+    if hidden.may_be_more {
+      @warnings.push("{place.name()} may have been cut, and have another message in its body")
+    }
+  }
+
+  has_found
+}
+
+pub fn Place.name(self) -> Text { "{@archive.name} #{@number}" }
 
 // Returns the message's copies, in the order of its places.
 pub fn read_copies(entry: Entry) -> List<Fragment> {
@@ -75,45 +143,51 @@ pub fn read_copies(entry: Entry) -> List<Fragment> {
 fn read_copy(place: Place, identity: Identity) -> Readings {
   claim if succeeds { Identity.of(result[0].bytes) == identity }
 
-  file = io.open(place.archive.path)
-  stored = file.read_exact(place.start, place.size) else fail file.error(:changed)
-  found = readings.read(stored) else fail file.error(:changed)
-  if Identity.of(found[0].bytes) != identity { fail file.error(:changed) }
+  path = place.archive.path
+  found = readings.read(read_stored(place)) else fail io.error(path, :changed)
+  if Identity.of(found[0].bytes) != identity { fail io.error(path, :changed) }
   found
 }
 
-fn each_message(archive: Archive, visit: fn(take Place, take mbox.Message)) {
-  file = io.open(archive.path)
-  if file.stat().kind is not :file { fail Unusable.not_a_file(archive.name) }
+fn read_stored(place: Place) -> List<u8> {
+  file = io.open(place.archive.path)
+  file.read_exact(place.start, place.size) else fail file.error(:changed)
+}
 
-  var reader = mbox.Reader.new(), start: Size = 0, number = 0
-  reader.max_message_bytes = system.no_limit
+// No message runs past any of the `ends`, which are in order.
+fn each_message(
+  file: io.File,
+  archive: Archive,
+  ends: [Size],
+  visit: fn(take Place, take mbox.Message),
+) {
+  var first: Size = 0, number = 0
+  for end in ends {
+    if end < first { fail file.error(:changed) }
 
-  file.fail_if_changed(() => {
-    var input = file.reader(max_bytes: size_without_cut_separator(file, archive.name))
+    var reader = mbox.Reader.new(), input = file.reader(at: first, max_bytes: end - first)
+    reader.max_message_bytes = system.no_limit
+
+    var start = first
     while reader.next(() => input.next()) is some(stored) {
       number += 1
-      place = Place { archive, number, start, size: reader.offset() - start }
-      start = reader.offset()
-      if not (number == 1 and stored.is_folder_data()) { visit(place, stored) }
+      visit(Place { archive, number, start, size: first + reader.offset() - start }, stored)
+      start = first + reader.offset()
     }
-  }) catch mbox.FormatError(_) {
-    fail Unusable.not_an_mbox(archive.name)
+
+    first = end
   }
 }
 
 // An archive may have been cut off in a separator line. The reader would take what's left of that
-// for the end of the message before it, so this warns of it and returns where it starts.
-fn size_without_cut_separator(file: io.File, name: Str) -> Size {
+// for the end of the message before it, so this returns where it starts.
+fn size_without_cut_separator(file: io.File) -> Size {
   size = file.size()
   tail_size = min(size, max_separator_bytes)
   tail = file.read_exact(size - tail_size, tail_size) else fail file.error(:changed)
   line = tail.cut_last('\n').1 else tail
   is_one_line = line.size < max_separator_bytes and not line.trim_end().has('\r')
-  if not (is_one_line and line.starts_with("From ")) { return size }
-
-  Log.line("reassemble: {name} is cut off in the From line of a message")
-  size - line.size
+  if is_one_line and line.starts_with("From ") { size - line.size } else { size }
 }
 
 // Orders by date, with the undated last.

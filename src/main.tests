@@ -141,6 +141,15 @@ test "a cut copy's Content-Length doesn't take in the next message" with scenari
   )
 }
 
+test "a message that may be hidden in another is kept there, with a warning" with scenarios {
+  body = "one\n\n{tuesday}Message-ID: <2>\n\ntwo\n"
+  with_archives("{monday}Message-ID: <1>\nContent-Length: {body.size}\n\n{body}\n", "", () => {
+    expect run_command("a -o new").stderr
+      == "reassemble: a #1 may have been cut, and have another message in its body\n"
+    expect read_file("new") == "{monday}Message-ID: <1>\n\n{body.replace("From ", ">From ")}\n"
+  })
+}
+
 test "the report says what each copy gave, what's disputed and what's missing" with scenarios {
   parts =
     "Content-Type: multipart/mixed; boundary=b\n\n--b\n\none\n--b\nContent-Type: image/png\n\nxy"

@@ -89,7 +89,7 @@ fn contribution_lines(places: [Place], rebuilt: Rebuilt) -> List<Text> {
   claim result.size == places.size
   claim every at, one in rebuilt.copies {
     result[at].starts_with(
-      "  {name(places[at])}: contributed {min(one.size, rebuilt.bytes.size).with_commas()} of its {one.size.with_noun("byte")}"
+      "  {places[at].name()}: contributed {min(one.size, rebuilt.bytes.size).with_commas()} of its {one.size.with_noun("byte")}"
     )
   }
 
@@ -100,7 +100,7 @@ fn contribution_lines(places: [Place], rebuilt: Rebuilt) -> List<Text> {
   var lines = List<Text>()
   for index, contributed in contributions {
     size = rebuilt.copies[index].size.with_noun("byte")
-    var line = "  {name(places[index])}: contributed {contributed.with_commas()} of its {size}"
+    var line = "  {places[index].name()}: contributed {contributed.with_commas()} of its {size}"
     if contributed > runner_up {
       line.add(", {(contributed - runner_up).with_commas()} found in no other copy")
     }
@@ -140,14 +140,14 @@ fn dispute_lines(places: [Place], rebuilt: Rebuilt) -> List<Text> {
   var lines: List<Text> = ["  disputed at offset {offset.with_commas()}, after {before}:"]
   for index, one in rebuilt.copies {
     if one.size > offset {
-      lines.push("    {name(places[index])} has {quoted(one[offset..].first_items(excerpt_bytes))}")
+      lines.push(
+        "    {places[index].name()} has {quoted(one[offset..].first_items(excerpt_bytes))}"
+      )
     }
   }
 
   lines
 }
-
-fn name(place: Place) -> Text { "{place.archive.name} #{place.number}" }
 
 // Shows bytes exactly, so that two that differ never look the same.
 fn quoted(bytes: [u8]) -> Text {

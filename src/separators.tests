@@ -1,0 +1,55 @@
+const monday = "From ann@example.com Mon Jan  6 09:00:00 2020\n"
+const tuesday = "From bob@example.com Tue Jan  7 09:00:00 2020\n"
+const plain = "{monday}Message-ID: <1>\n"
+const multipart = "{plain}Content-Type: multipart/mixed; boundary=b\n"
+const second = "{tuesday}Message-ID: <2>\n\ntwo\n"
+const patch = "From 1a2b Mon Sep 17 00:00:00 2001\nSubject: [PATCH]\n\n+two\n"
+
+fn with_length(header: Str, body: Str) -> Text { "{header}Content-Length: {body.size}\n\n{body}\n" }
+
+// Returns the first line of each hidden message, and "?" if there may be more.
+fn hidden_in(stored: Str, others: [Text] = []) -> List<Text> {
+  copies = (others + [stored]).map(one => readings.read(one) else panic("it's one message"))
+  hidden = find_hidden(stored, id => copies.filter(one => Identity.of(one[0].bytes) == id))
+  lines: List<Text> = hidden.starts.map(start => "{stored[start..].cut('\n').0}\n")
+  if hidden.may_be_more { lines + ["?"] } else { lines }
+}
+
+test "another copy that goes on differently shows where a copy was cut" {
+  stored = with_length(plain, "on\n\n{second}")
+  expect hidden_in(stored, ["{plain}\n{each("one\n", "on\nand on\n", "on\n\nFrom me\n")}\n"])
+    == [tuesday]
+}
+
+test "so does a closing boundary that never comes" {
+  expect hidden_in(with_length(multipart, "--b\n\non\n\n{second}")) == [tuesday]
+
+  same_boundary = "{multipart.replace(monday, tuesday).replace("<1>", "<2>")}\n--b\n\ntwo\n--b--\n"
+  expect hidden_in(with_length(multipart, "--b\n\non\n\n{same_boundary}")) == [tuesday]
+}
+
+test "a length that's too long doesn't add a message after the closing boundary" {
+  expect hidden_in(with_length(multipart, "--b\n\none\n--b--\n\n{second}")) == [tuesday]
+}
+
+test "a patch stays in its message, even one that's cut" {
+  expect hidden_in(with_length(each(plain, multipart), "--b\n\n{patch}\n{patch}")) == []
+}
+
+test "an attached mbox stays in its message, even with a cut message in it" {
+  cut = "{tuesday}Message-ID: <3>\nContent-Type: multipart/mixed; boundary=c\n\n--c\n\nth\n"
+  expect hidden_in(with_length(multipart, "--b\n\n{cut}\n{second}--b--\n")) == []
+}
+
+test "a message that's pasted into plain text stays there, but in doubt" {
+  stored = with_length(plain, "Look:\n\n{second}")
+  expect hidden_in(stored) == ["?"]
+
+  // Other copies of it show nothing, wherever they're cut, and nor does one that's disputed.
+  quoted = "{plain}\nLook:\n\n>{second}"
+  for size in plain.size..=quoted.size {
+    expect hidden_in(stored, [quoted[..size], "{quoted[..size]}\n\n"]) == ["?"]
+  }
+
+  expect hidden_in(stored, ["{plain}\nSee this.\n\n"]) == ["?"]
+}
