@@ -103,6 +103,16 @@ test "an archive that's cut at any byte takes nothing from a whole one" with sce
   })
 }
 
+test "what an archive wrote just before a cut is no dispute once the line is ended" with scenarios {
+  whole = "{monday}Message-ID: <1>\nStatus: RO\nTo: c\n\nhello\n>From me\nbye\n\n"
+  cut = each(
+    "{whole.cut_text("us: RO").0}\n\n",
+    "{whole.cut_text("om me").0}\n\n",
+    "{whole.cut_text("lo\n").0}\n\nFr",
+  )
+  expect_archive(cut, whole, whole.replace("Status: RO\n", ""))
+}
+
 test "a cut is no dispute when it decides whether a Content-Length fits" with scenarios {
   line_end = each("\n", "\r\n")
   body = each(">From me\nFrom you\nbye\n", ">From me\n\n{tuesday}bye\n").replace("\n", line_end)
