@@ -460,6 +460,30 @@ test "every message that an archive has whole is saved whole" (mailbox: Mailbox,
   })
 }
 
+// The copy is cut at each byte after its Message-ID. Then its archive ends the line and begins
+// another message, and is cut again. What's rebuilt from that archive alone mustn't do harm either.
+test "a copy that's cut twice, or rebuilt before, takes nothing from a whole one" with scenarios {
+  line_end = each("\n", "\r\n")
+  next = each("", "\n", "\nF", "\nFrom", "\nFrom bob").replace("\n", line_end)
+  start = "{monday}Message-ID: <1>\n".replace("\n", line_end)
+  rest = "X-UID: 4\nTo: c\n\n>From me\n>>From you\nbye\n".replace("\n", line_end)
+  with_archives("{start}{rest}{line_end}", "", () => {
+    expect run_command("a -o whole").exit_code == 0
+
+    // The first bytes after a whole message can't be told from more of it.
+    for size in 0..rest.size - if next.contains("F") { line_end.size } else { 0 } {
+      cut = "{start}{rest[..size]}"
+      write_file("b", "{cut}{if cut.ends_with("\n") { "" } else { line_end }}{next}")
+      _ = run_command("b -o c{size}")
+      for other in ["b", "c{size}"] {
+        expect run_command("a {other} -o new").exit_code == 0
+        expect read_file("new") == read_file("whole")
+        remove_file("new")
+      }
+    }
+  })
+}
+
 // The pieces that mean something to the mbox and MIME parsers.
 table Piece | text: Str {
   separator | monday
