@@ -40,7 +40,9 @@
 - The first message of a Dovecot or Alpine folder, which holds its own data, is left out.
 - Where an archive is cut in what may be one of those fields' names, a quoted ">From ", or the first
   four letters of the next From line, those bytes give way to other copies as a last line ending
-  does. If no copy contradicts them they're kept, and the message is incomplete.
+  does, even if the line has been ended since. If no copy contradicts them they're kept, and the
+  message is incomplete unless that line was ended.
+- Two copies that differ only in their last line endings, such as LF and CR LF, are disputed there.
 - An archive's unfinished last line that starts with "From " is taken for a separator. It's left
   out, with a warning on standard error.
 - Once a cut has spoiled its Content-Length, an unquoted body ends at any line of its own that looks

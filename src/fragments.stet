@@ -2,15 +2,33 @@
 import extra/mbox
 
 // One archive's copy of a message. The first `sure_size` bytes are surely the message's own. The
-// few after them are its doubtful ending, which the archive may have added.
-pub type Fragment { pub readonly bytes: List<u8>, pub readonly sure_size: Size }
-  where sure_size <= bytes.size
-  claim archive_may_have_written(@bytes, @sure_size)
+// few after them are its doubtful ending, which the archive may have added. An archive can write
+// more after a cut, so that ending may have several layers. `likely_size` leaves out just the last.
+pub type Fragment {
+  pub readonly bytes: List<u8>,
+  pub readonly sure_size: Size,
+  pub readonly likely_size: Size,
+} where sure_size <= likely_size <= bytes.size
+  claim archive_may_have_written(@bytes, @likely_size)
+  claim has_layers_from(@bytes, @sure_size, max_layers)
 
-  // However that rule changes, only a few bytes are ever in doubt, apart from a From line's quotes.
-  claim @bytes[@sure_size..].trim_start_chars(">").size <= "X-Mozilla-Status2".size
+  // However that rule changes, a layer is only a few bytes, apart from a From line's quotes.
+  claim @bytes[@likely_size..].trim_start_chars(">").size <= "X-Mozilla-Status2".size
 
-// All that a doubtful ending may be: the last line ending, or an unfinished last line that the
+// A line of the archive's own may be cut and then ended, and so may the next separator line.
+const max_layers = 4
+
+spec fn has_layers_from(bytes: [u8], start: Int, layers: Int) -> Bool {
+  decreases layers
+
+  if not (0 <= start <= bytes.size) { return false }
+  if layers <= 1 { return archive_may_have_written(bytes, start) }
+  archive_may_have_written(bytes, start) or any end in start..=bytes.size {
+    archive_may_have_written(bytes, end) and has_layers_from(bytes[..end], start, layers - 1)
+  }
+}
+
+// All that one layer may be: the last line ending, or an unfinished last line that the
 // archive may have begun. The empty line before a separator goes with it.
 spec fn archive_may_have_written(bytes: [u8], start: Int) -> Bool {
   before = bytes[..start]
@@ -41,11 +59,13 @@ pub fn Fragment.of(take stored: mbox.Message) -> Fragment {
   claim result.bytes == without_archive_fields(old stored)
 
   bytes = without_archive_fields(stored)
-  sure_size = bytes.size - doubtful_ending(bytes).size
-  Fragment { bytes, sure_size }
+  sure_size = size_without_layers(bytes, max_layers)
+  likely_size = bytes.size - last_layer(bytes).size
+  Fragment { bytes, sure_size, likely_size }
 }
 
 pub fn Fragment.sure_bytes(self) -> [u8] { @bytes[..@sure_size] }
+pub fn Fragment.likely_bytes(self) -> [u8] { @bytes[..@likely_size] }
 
 fn without_archive_fields(take stored: mbox.Message) -> List<u8> {
   if not stored.bytes.starts_with("From ") {
@@ -64,7 +84,24 @@ fn without_archive_fields(take stored: mbox.Message) -> List<u8> {
   stored.bytes[..stored.bytes.size - rest.size] + message.bytes
 }
 
-fn doubtful_ending(bytes: [u8]) -> [u8] {
+fn size_without_layers(bytes: [u8], layers: Int) -> Size {
+  decreases layers
+  claim result <= bytes.size - last_layer(bytes).size and has_layers_from(bytes, result, layers)
+
+  layer = last_layer(bytes)
+  before = bytes[..bytes.size - layer.size]
+
+  // A cut may be hidden by a line ending, and that in turn by the empty line before a separator.
+  may_follow_cut = if layer.ends_with("\n") {
+    not before.ends_with("\n")
+  } else {
+    layer.starts_with("\n") or layer.starts_with("\r")
+  }
+
+  if may_follow_cut and layers > 1 { size_without_layers(before, layers - 1) } else { before.size }
+}
+
+fn last_layer(bytes: [u8]) -> [u8] {
   claim result.size <= bytes.size and archive_may_have_written(bytes, bytes.size - result.size)
 
   // An mbox ends each message's last line, even one that was cut off.

@@ -25,9 +25,17 @@ test "an unfinished line is in doubt if the archive may have written it" {
   expect marked("To: a\nX-Moz") == "To: a\n|X-Moz"
   expect marked("stat") == "|stat"
   expect marked("To: a\n\nhi\n>>Fro") == "To: a\n\nhi\n|>>Fro"
-  expect marked("To: a\n\nhi\n\nFr") == "To: a\n\nhi\n|\nFr"
-  expect marked("To: a\r\n\r\nhi\r\n\r\nFr") == "To: a\r\n\r\nhi\r\n|\r\nFr"
-  expect marked("To: a\r\n\r\nhi\r\n\r") == "To: a\r\n\r\nhi\r\n|\r"
+  expect marked("To: a\n\nhi\n\nFr") == "To: a\n\nhi|\n\nFr"
+  expect marked("To: a\r\n\r\nhi\r\n\r\nFr") == "To: a\r\n\r\nhi|\r\n\r\nFr"
+  expect marked("To: a\r\n\r\nhi\r\n\r") == "To: a\r\n\r\nhi|\r\n\r"
+}
+
+test "such a line is still in doubt once it's ended, but the lines before it aren't" {
+  expect marked("To: a\nX-Moz\n") == "To: a\n|X-Moz\n"
+  expect marked("To: a\n\n>\n>Fro\r\n") == "To: a\n\n>\n|>Fro\r\n"
+  expect marked("To: a\nStat\n\nFr\n") == "To: a\n|Stat\n\nFr\n"
+  expect marked("To: a\n\n>Fro\n\n") == "To: a\n\n>Fro\n|\n"
+  expect marked("To: a\n\nhi\n\nF\n\nF\n\nF\n") == "To: a\n\nhi\n\nF\n|\nF\n\nF\n"
 }
 
 test "any other unfinished line is the message's own" {

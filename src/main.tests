@@ -473,6 +473,8 @@ test "a copy that's cut twice, or rebuilt before, takes nothing from a whole one
     // The first bytes after a whole message can't be told from more of it.
     for size in 0..rest.size - if next.contains("F") { line_end.size } else { 0 } {
       cut = "{start}{rest[..size]}"
+      if cut.ends_with("bye\r") { continue }  // There's no guess between two last line endings.
+
       write_file("b", "{cut}{if cut.ends_with("\n") { "" } else { line_end }}{next}")
       _ = run_command("b -o c{size}")
       for other in ["b", "c{size}"] {

@@ -67,8 +67,8 @@ fn copies_in(name: Str, archive: Str) -> List<Held> {
   copies
 }
 
-// The size of the copy without its doubtful ending.
-fn Held.sure_size(self) -> Int {
+// The size of the copy without the last layer of its doubtful ending.
+fn Held.likely_size(self) -> Int {
   if @text.ends_with("\n") { return without_line_end(@text).size }
 
   line = last_line(@text)
@@ -82,17 +82,39 @@ fn Held.sure_size(self) -> Int {
   if is_field or is_from or line == "\r" { before.size } else { @text.size }
 }
 
+// The size of the copy without any of its doubtful ending.
+fn Held.sure_size(self) -> Int {
+  var rest = copy self
+  for _ in 0..4 {
+    before: Text = rest.text[..rest.likely_size()]
+    layer: Text = rest.text[before.size..]
+    rest.text = before
+    is_separator = layer == "\r" or layer.contains("\nF")
+    if before.ends_with("\n") and not is_separator { break }
+  }
+
+  rest.text.size
+}
+
 // ## Rebuilding
 
-// Takes a vote at each offset. A doubtful ending only has one if no sure byte is there, and nothing
-// has contradicted it. Also returns whether there's a dispute.
+// Takes a vote at each offset, among the copies that nothing has contradicted. Only the surest of
+// their bytes have one. Also returns whether there's a dispute.
 fn vote(copies: [Held]) -> (Text, Bool) {
   var message = ""
   loop {
     at = message.size
     voters = copies.filter(one => one.text.size > at and one.text.starts_with(message))
     sure = voters.filter(one => one.sure_size() > at)
-    counted = if sure.is_empty() { voters } else { sure }
+    likely = voters.filter(one => one.likely_size() > at)
+    counted = if not sure.is_empty() {
+      sure
+    } else if not likely.is_empty() {
+      likely
+    } else {
+      voters
+    }
+
     votes = Set.of(counted.map(one => one.text[at])).keys()
     if votes.size != 1 { return (message, votes.size > 1) }
     message.push(votes[0])
@@ -102,8 +124,10 @@ fn vote(copies: [Held]) -> (Text, Bool) {
 fn message_of(copies: [Held]) -> Message {
   (text, is_disputed) = vote(copies)
   compared: List<Text> = copies.map(one => {
-    agrees = one.text.starts_with(text) or text.starts_with(one.text)
-    if agrees { one.text[..] } else { one.text[..one.sure_size()] }
+    sizes = [one.text.size, one.likely_size()]
+    size =
+      sizes.first_where(size => one.text.starts_with(text) or text.starts_with(one.text[..size]))
+    one.text[..(size else one.sure_size())]
   })
 
   is_complete = not is_disputed

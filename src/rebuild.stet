@@ -15,7 +15,7 @@ pub fn rebuild(fragments: [Fragment]) -> Rebuilt {
   // Nothing is guessed: no copy says otherwise, except in its doubtful ending.
   claim every fragment in fragments { agree(fragment.bytes[..fragment.sure_size], result.bytes) }
 
-  // Even that ending is compared, unless another copy's sure bytes contradict it.
+  // Even that ending is compared, unless another copy has surer bytes that contradict it.
   claim result.copies.size == fragments.size
   claim every at, fragment in fragments { is_compared_as(fragment, result.copies[at], fragments) }
   claim every one in result.copies { agree(one, result.bytes) }
@@ -35,27 +35,49 @@ pub fn rebuild(fragments: [Fragment]) -> Rebuilt {
   }
 
   sure = stitch(fragments.map(fragment => fragment.sure_bytes()))
-  copies = fragments.map(fragment => compared_bytes(fragment, sure.bytes))
+  likely = stitch(fragments.map(fragment => likely_bytes_given(fragment, sure.bytes)))
+  copies = fragments.map(fragment => compared_bytes(fragment, sure.bytes, likely.bytes))
   stitched = stitch(copies)
   Rebuilt { bytes: take stitched.bytes, is_disputed: stitched.is_disputed, copies }
 }
 
-// Leaves out a doubtful ending that another copy's sure bytes contradict, since that shows that it
-// was the archive's.
-fn compared_bytes(fragment: Fragment, sure: [u8]) -> [u8] {
+// Leaves out what other copies contradict of a doubtful ending, since that shows that it was the
+// archive's. The last layer is the least sure, so it also gives way to other copies' inner layers.
+fn compared_bytes(fragment: Fragment, sure: [u8], likely: [u8]) -> [u8] {
   from fragment
 
-  overlap = min(fragment.bytes.size, sure.size)
-  if fragment.bytes[..overlap] == sure[..overlap] { fragment.bytes } else { fragment.sure_bytes() }
+  if is_consistent(fragment.bytes, likely) {
+    fragment.bytes
+  } else {
+    likely_bytes_given(fragment, sure)
+  }
+}
+
+fn likely_bytes_given(fragment: Fragment, sure: [u8]) -> [u8] {
+  from fragment
+
+  likely = fragment.likely_bytes()
+  if is_consistent(likely, sure) { likely } else { fragment.sure_bytes() }
+}
+
+fn is_consistent(first: [u8], second: [u8]) -> Bool {
+  size = min(first.size, second.size)
+  first[..size] == second[..size]
 }
 
 spec fn is_compared_as(fragment: Fragment, compared: [u8], fragments: [Fragment]) -> Bool {
-  is_contradicted = any other in fragments {
-    not agree(other.bytes[..other.sure_size], fragment.bytes)
+  likely = fragment.bytes[..fragment.likely_size]
+  is_last_layer_contradicted = any other in fragments {
+    not agree(other.bytes[..other.likely_size], fragment.bytes)
+  }
+
+  is_inner_layer_contradicted = any other in fragments {
+    not agree(other.bytes[..other.sure_size], likely)
   }
 
   compared == fragment.bytes
-    or (is_contradicted and compared == fragment.bytes[..fragment.sure_size])
+    or (is_last_layer_contradicted and compared == likely)
+    or (is_inner_layer_contradicted and compared == fragment.bytes[..fragment.sure_size])
 }
 
 spec fn all_agree(fragments: [Fragment]) -> Bool {
@@ -74,8 +96,11 @@ pub proof fn rebuild_ignores_order(fragments: [Fragment], reordered: [Fragment])
   sure = fragments.map(fragment => fragment.sure_bytes())
   stitch_ignores_order(sure, reordered.map(fragment => fragment.sure_bytes()))
   agreed = stitch(sure).bytes
+  likely = fragments.map(fragment => likely_bytes_given(fragment, agreed))
+  stitch_ignores_order(likely, reordered.map(fragment => likely_bytes_given(fragment, agreed)))
+  probable = stitch(likely).bytes
   stitch_ignores_order(
-    fragments.map(fragment => compared_bytes(fragment, agreed)),
-    reordered.map(fragment => compared_bytes(fragment, agreed)),
+    fragments.map(fragment => compared_bytes(fragment, agreed, probable)),
+    reordered.map(fragment => compared_bytes(fragment, agreed, probable)),
   )
 }

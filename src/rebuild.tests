@@ -24,6 +24,11 @@ test "there's no guess between two doubtful endings" {
   expect rebuilt(["To: a\n\nhi\n", "To: a\n\nhi\r\n"]) == ("To: a\n\nhi", true)
 }
 
+test "a last line that looks like the archive's still outweighs a cut copy's line ending" {
+  reply = "To: a\n\nhi\n>>\n"
+  expect rebuilt([reply, each("To: a\n\nhi\n>\n", "To: a\n\nhi\n\n")]) == (reply, false)
+}
+
 test "copies that differ only in their archives' fields agree" {
   copies: List<Text> = ["To: a\nStatus: RO\n\nh", "X-UID: 7\nTo: a\n\nhi\n", "To: a\nX-Mozil"]
   expect rebuilt(copies) == ("To: a\n\nhi\n", false)
