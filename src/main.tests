@@ -151,6 +151,12 @@ test "a cut copy's Content-Length doesn't take in the next message" with scenari
   )
 }
 
+test "mail that's added straight after a cut isn't part of the cut line" with scenarios {
+  first = "{monday}Message-ID: <1>\n\nhello\n\n"
+  second = "{tuesday}Message-ID: <2>\n\ntwo\n\n"
+  expect_archive("{first.cut_text("lo").0}{second}", first, "{first}{second}")
+}
+
 test "a message that may be hidden in another is kept there, with a warning" with scenarios {
   body = "one\n\n{tuesday}Message-ID: <2>\n\ntwo\n"
   with_archives("{monday}Message-ID: <1>\nContent-Length: {body.size}\n\n{body}\n", "", () => {
