@@ -423,7 +423,8 @@ test "matches the model wherever two copies differ" with scenarios {
 // ## Mail whose true bytes are known
 
 // `overrun` is how many of the next messages a cut copy's Content-Length happens to span.
-type Filed { letter: Letter, cut: Offset? = none, overrun: Overrun = 0 }
+// `is_joined` means that the next message starts straight after the cut, even in mid-line.
+type Filed { letter: Letter, cut: Offset? = none, overrun: Overrun = 0, is_joined: Bool = false }
 type Overrun = Int where 0 <= it <= 2
 type Mailbox = List<Filed> where it.size <= 5
 
@@ -440,6 +441,10 @@ fn Filed.stored(self, number: Int, line_end: Str, later: [Text]) -> Text {
   cut = @cut else return whole
   id_end = whole.cut('>').0.size + ">{line_end}".size
   var rest: Text = whole[id_end..id_end + cut % (whole.trim_end().size - id_end)]
+
+  // No program could tell a separator that comes after just a ">" from a quoted line.
+  if @is_joined and not rest.ends_with("\n>") { return "{whole[..id_end]}{rest}" }
+
   if not rest.ends_with("\n") { rest.add(line_end) }
   rest.add(line_end)
 
@@ -463,6 +468,24 @@ test "every message that an archive has whole is saved whole" (mailbox: Mailbox,
   with_archives(damaged.join(""), spares, () => {
     expect run_command("a b -o new").exit_code == 0
     expect mbox.parse(read_file("new") else panic("it's saved")) == mbox.parse(all)
+  })
+}
+
+// Generated offsets are mostly small, so this tries each one, even before the Message-ID.
+test "wherever a copy is cut, the message that's joined to it is saved whole" with scenarios {
+  line_end = each("\n", "\r\n")
+  first = "To: c\nMessage-ID: <1>\nX-UID: 4\n\nhi\n> bye\n".replace("\n", line_end)
+  second = "Message-ID: <2>\n\ntwo\n".replace("\n", line_end)
+  with_archives("{monday}{first}{line_end}{tuesday}{second}{line_end}", "", () => {
+    for size in 0..first.trim_end().size {
+      if first[..size].ends_with("\n>") { continue }
+
+      write_file("b", "{monday}{first[..size]}{tuesday}{second}{line_end}")
+      report = run_command("a b -o new{size}").stdout
+      expect report.contains("<1>: complete, {first.size - "X-UID: 4{line_end}".size} bytes")
+      expect report.contains("<2>: complete, {second.size} bytes")
+      expect report.contains("  b #2: contributed {second.size} of its {second.size} bytes\n")
+    }
   })
 }
 
