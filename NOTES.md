@@ -47,10 +47,14 @@
   out, with a warning on standard error.
 - Once a cut has spoiled its Content-Length, an unquoted body ends at any line of its own that looks
   like a separator, and the rest is read as another message.
-- A cut copy's Content-Length may happen to end where a later message does. A separator line inside
-  it starts a new message if another copy goes on differently there, or if a message with a
-  Message-ID follows and the cut copy's closing boundary doesn't. Otherwise it stays in the body. If
-  the copy has no parts and a Message-ID follows, there's a warning on standard error.
+- A cut copy may hide later messages: its Content-Length may happen to end where one of them does,
+  or the next separator may follow the cut in mid-line. Such a separator starts a new message if
+  another copy goes on differently there, or if a Message-ID follows it and the cut copy's closing
+  boundary doesn't. Otherwise it stays in the body. If the copy has no parts and a Message-ID
+  follows, there's a warning on standard error.
+- A separator in mid-line only counts if it has a date, a Message-ID follows, and there's more than
+  ">" before it. After a copy that's cut before its own Message-ID, it's enough that the next message
+  agrees with another of its copies.
 - Message-IDs are compared exactly, apart from whitespace and comments. The first one counts.
 - A copy with no Message-ID, or with one that's cut off, is a message of its own. It's merged only
   with copies that are the same as it.

@@ -109,7 +109,7 @@ fn Listing.add_hidden_messages(edit self, edit breaks: Breaks) -> Bool {
     }
 
     if hidden.may_be_more {
-      @warnings.push("{place.name()} may have been cut, and have another message in its body")
+      @warnings.push("{place.name()} may be a cut message with another inside it")
     }
   }
 

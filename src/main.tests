@@ -161,7 +161,7 @@ test "a message that may be hidden in another is kept there, with a warning" wit
   body = "one\n\n{tuesday}Message-ID: <2>\n\ntwo\n"
   with_archives("{monday}Message-ID: <1>\nContent-Length: {body.size}\n\n{body}\n", "", () => {
     expect run_command("a -o new").stderr
-      == "reassemble: a #1 may have been cut, and have another message in its body\n"
+      == "reassemble: a #1 may be a cut message with another inside it\n"
     expect read_file("new") == "{monday}Message-ID: <1>\n\n{body.replace("From ", ">From ")}\n"
   })
 }

@@ -1,8 +1,9 @@
 // Finds messages that are hidden in a cut copy.
 //
-// A cut copy keeps its Content-Length, which may happen to end where a later message does. The mbox
-// reader then takes all that's in between for one unquoted body. But such a body can really have
-// separator lines in it, as a patch does, so one only counts if the copy was plainly cut there.
+// The mbox reader passes over a separator that was added straight after a cut in mid-line. It also
+// passes over any that come before the end of a cut copy's Content-Length, if that happens to be
+// where a later message ends. But a whole message can have such text in it too, as a patch does, so
+// it only counts if something shows that the copy was cut there.
 import extra/mbox
 import extra/mime
 import ./identity { Identity }
@@ -14,7 +15,7 @@ import ./rebuild { rebuild }
 pub data Hidden { starts: List<Size> = [], may_be_more: Bool = false }
 
 // Whether a message is worth passing to `find_hidden`. Few are.
-pub fn may_hide_messages(bytes: [u8]) -> Bool { not find_candidates(bytes).is_empty() }
+pub fn may_hide_messages(bytes: [u8]) -> Bool { not find_candidates(bytes, 0).is_empty() }
 
 // `stored` is what the reader took for one message, with its separator line. `copies_of` returns
 // the copies that all the archives have of a message.
@@ -28,49 +29,81 @@ pub fn find_hidden<E>(stored: [u8], copies_of: fn(Identity) -> List<Readings> fa
     next = pieces[at]
     if copies_of(piece.identity).any(other => goes_on_differently(other, piece, next)) {
       hidden.starts.push(next.start)
-    } else if piece.is_closed_in(last) {
-      break
-    } else if next.identity is :message_id(_) {
-      if piece.boundary is none {
-        hidden.may_be_more = true
-      } else {
-        hidden.starts.push(next.start)
-      }
+      continue
+    }
+
+    if piece.is_closed_in(last) { break }
+    if not next.has_id() { continue }
+
+    // A copy that's cut before its Message-ID has no others, but the next one's show where it
+    // starts.
+    is_known_start = not piece.stored.ends_with("\n")
+      and not piece.has_id()
+      and copies_of(next.identity).any(other => next.agrees_with(other))
+    if is_known_start or piece.boundary is not none {
+      hidden.starts.push(next.start)
+    } else {
+      hidden.may_be_more = true
     }
   }
 
   hidden
 }
 
-// What's stored between two lines that look like separators, read as a message of its own.
+// What's stored from one thing that looks like a separator to the next, read as a message.
 type Piece { start: Size, stored: [u8], readings: Readings, identity: Identity, boundary: Text? }
 
+// Returns none unless that's one message.
+fn Piece.of(stored: [u8], start: Size, end: Size) -> Piece? {
+  found = try readings.read(stored[start..end])
+  identity = Identity.of(found[0].bytes)
+  boundary = mime.Headers.parse(found[0].bytes).param_lossy("Content-Type", "boundary")
+  Piece { start, stored: stored[start..end], readings: found, identity, boundary }
+}
+
 fn split(stored: [u8]) -> List<Piece> {
+  ends = find_candidates(stored, stored.find_or_end('\n')) + [stored.size]
   var pieces = List<Piece>(), start: Size = 0
-  for end in find_candidates(stored) + [stored.size] {
-    found = readings.read(stored[start..end]) else continue
-    identity = Identity.of(found[0].bytes)
-    boundary = mime.Headers.parse(found[0].bytes).param_lossy("Content-Type", "boundary")
-    pieces.push(Piece { start, stored: stored[start..end], readings: found, identity, boundary })
+  for at, end in ends {
+    // In mid-line, a separator also has to have a Message-ID after it.
+    if ends.get(at + 1) is some(next_end) and not stored[..end].ends_with("\n") {
+      if Piece.of(stored, end, next_end)?.identity is not some(:message_id(_)) { continue }
+    }
+
+    piece = Piece.of(stored, start, end) else continue
+    pieces.push(piece)
     start = end
   }
 
   pieces
 }
 
-// Returns where each line that looks like a separator starts, apart from the first line.
-fn find_candidates(bytes: [u8]) -> List<Size> {
-  var starts = List<Size>()
-  for line_end in bytes.find_all_bytes("\nFrom ") {
-    if is_separator(first_line(bytes[line_end + 1..])) { starts.push(line_end + 1) }
+// Returns where each thing that looks like a separator starts, from the offset `first` on.
+fn find_candidates(bytes: [u8], first: Size) -> List<Size> {
+  var starts = List<Size>(), at: Int = first
+  while bytes[at..].find_bytes("From ") is some(distance) {
+    start = at + distance
+    line = bytes[start..].cut('\n').0
+    at = start + line.size
+    if bytes[..start].ends_with("\n") and read_separator(line) is not none {
+      starts.push(start)
+      continue
+    }
+
+    // In mid-line it has to have a date, since "From" and an address is ordinary text there.
+    last = start + (line.find_last_bytes("From ") else panic("the line starts with it"))
+    is_quoted = bytes[..last].trim_end_chars(">").ends_with("\n")
+    if not is_quoted and read_separator(bytes[last..at])?.received_at is not none {
+      starts.push(last)
+    }
   }
 
   starts
 }
 
-fn is_separator(line: [u8]) -> Bool {
-  _ = mbox.parse(concat([line, "\n"])) catch mbox.FormatError(_) { return false }
-  true
+fn read_separator(line: [u8]) -> mbox.Message? {
+  var messages = mbox.parse(concat([line, "\n"])) catch mbox.FormatError(_) { return none }
+  messages.pop()
 }
 
 fn first_line(bytes: [u8]) -> [u8] { bytes.cut('\n').0.trim_end_chars("\r") }
@@ -87,6 +120,12 @@ fn goes_on_differently(other: Readings, piece: Piece, next: Piece) -> Bool {
 }
 
 const before_separator = ascii_set("\r\n>")
+
+fn Piece.has_id(self) -> Bool { @identity is :message_id(_) }
+
+fn Piece.agrees_with(self, other: Readings) -> Bool {
+  not rebuild(readings.choose([@readings, other])).is_disputed
+}
 
 // Whether the later piece has this one's closing boundary. Some senders always use the same
 // boundary, so it doesn't count if that piece has it for its own.

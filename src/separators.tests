@@ -38,7 +38,8 @@ test "a patch stays in its message, even one that's cut" {
 
 test "an attached mbox stays in its message, even with a cut message in it" {
   cut = "{tuesday}Message-ID: <3>\nContent-Type: multipart/mixed; boundary=c\n\n--c\n\nth\n"
-  expect hidden_in(with_length(multipart, "--b\n\n{cut}\n{second}--b--\n")) == []
+  text = each("", "> {tuesday}--b\n\n")
+  expect hidden_in(with_length(multipart, "--b\n\n{text}{cut}\n{second}--b--\n")) == []
 }
 
 test "a message that's pasted into plain text stays there, but in doubt" {
@@ -52,4 +53,28 @@ test "a message that's pasted into plain text stays there, but in doubt" {
   }
 
   expect hidden_in(stored, ["{plain}\nSee this.\n\n"]) == ["?"]
+}
+
+test "a separator in mid-line counts on the same signs" {
+  expect hidden_in("{plain}\n>From me and y{second}\n", ["{plain}\n>From me and you\n\n"])
+    == [tuesday]
+  expect hidden_in("{multipart}\n--b\n\non{second}\n") == [tuesday]
+  expect hidden_in("{plain}\non{second}\n") == ["?"]
+  expect hidden_in("{multipart}\n--b\n\nmail = '''{second}'''\n--b--\n\n", [second]) == []
+}
+
+test "a copy that's cut before its Message-ID ends where another copy of the next message starts" {
+  stored = "{monday}Received: by exa{second}\n"
+  expect hidden_in(stored, [second]) == [tuesday]
+  expect hidden_in(stored, [stored]) == ["?"]
+}
+
+test "ordinary text isn't taken for a separator in mid-line, even in a cut copy" {
+  text = each(
+    "Subject: Mail From bob@example.com\nMessage-ID: <2>\n\ntwo\n",
+    "> {second.replace("\n", "\n> ")}",
+    ">{second}",
+    "It began with {tuesday}and went on.\n",
+  )
+  expect hidden_in("{multipart}\n--b\n\n{text}", [second]) == []
 }
