@@ -56,6 +56,12 @@ test "a folder's own data isn't mail, and an archive may be empty" with scenario
   expect_archive(archive, "", archive)
 }
 
+test "a message that starts with an old From line is matched, even with a Content-Length"
+    with scenarios {
+  start = "{monday}>{tuesday}Message-ID: <1>\n"
+  expect_archive("{start}Content-Length: 6\n\nhello\n\n", "{start}\nhel", "{start}\nhello\n\n")
+}
+
 test "a long last line isn't taken for a separator, wherever it says From" with scenarios {
   message = "{monday}To: c\n\nxFrom {"y".repeat(each(994..=996))}"
   expect_archive(message, "", "{message}\n\n")
