@@ -75,3 +75,9 @@ test "a body isn't shortened to get past a dispute" {
 test "anything but one message is refused" {
   expect read(each("", "To: e\n", "{separator}\n{separator}\n")) is none
 }
+
+test "a header is read the same way in any style, however often its old From line was quoted" {
+  quotes = ">".repeat(each(1..=3))
+  stored = each(Style.all).stored().replace(separator, "{separator}{quotes}{separator}")
+  expect rebuilt([stored]) == ("{separator}To: e\n\n{body}", false)
+}
