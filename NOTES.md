@@ -35,8 +35,9 @@
 - The archive's own fields are Status, X-Status, X-Keywords, X-UID, X-IMAPbase, Content-Length,
   X-Mozilla-Status, X-Mozilla-Status2 and X-Mozilla-Keys. So the new archive has no read flags or
   keywords, and sizes and offsets don't count those fields, the From line or the quoting of ">From ".
-- Those fields stay where a header is too malformed to read, except that a Content-Length line there
-  is still left out of the new archive.
+- If a message starts with an earlier mailbox's From line, every ">" before that is the archives'.
+- The archive's fields stay where a header is too malformed to read, except that a Content-Length
+  line there is still left out of the new archive.
 - The first message of a Dovecot or Alpine folder, which holds its own data, is left out.
 - Where an archive is cut in what may be one of those fields' names, a quoted ">From ", or the first
   four letters of the next From line, those bytes give way to other copies as a last line ending

@@ -68,20 +68,22 @@ pub fn Fragment.sure_bytes(self) -> [u8] { @bytes[..@sure_size] }
 pub fn Fragment.likely_bytes(self) -> [u8] { @bytes[..@likely_size] }
 
 fn without_archive_fields(take stored: mbox.Message) -> List<u8> {
-  if not stored.bytes.starts_with("From ") {
+  // A message may start with an earlier mailbox's From line. Any quote there would hide its header.
+  unquoted = stored.bytes.trim_start_chars(">")
+  if not unquoted.starts_with("From ") {
     _ = stored.take_flags()
     return take stored.bytes
   }
 
   // `take_flags` can cut a field's text out of a folded From line, so it isn't shown that line.
-  var rest = stored.bytes[..]
+  var rest = unquoted
   while rest.starts_with("From ") or rest.starts_with(" ") or rest.starts_with("\t") {
     rest = rest.cut('\n').1 else []
   }
 
   var message = mbox.Message { bytes: copy rest }
   _ = message.take_flags()
-  stored.bytes[..stored.bytes.size - rest.size] + message.bytes
+  unquoted[..unquoted.size - rest.size] + message.bytes
 }
 
 fn size_without_layers(bytes: [u8], layers: Int) -> Size {
