@@ -56,6 +56,11 @@ test "a folder's own data isn't mail, and an archive may be empty" with scenario
   expect_archive(archive, "", archive)
 }
 
+test "mail with an X-IMAP field isn't taken for a folder's own data" with scenarios {
+  archive = "{monday}Message-ID: <1>\nX-IMAP: yes\nSubject: Lunch\n\nhi\n\n"
+  expect_archive(archive, "", archive)
+}
+
 test "a message that starts with an old From line is matched, even with a Content-Length"
     with scenarios {
   start = "{monday}>{tuesday}Message-ID: <1>\n"
