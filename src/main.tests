@@ -482,6 +482,16 @@ test "every message that an archive has whole is saved whole" (mailbox: Mailbox,
   })
 }
 
+// No field that a sender or a mail program adds makes a letter go missing, wherever it's filed.
+test "a letter is saved whatever other fields it has" with scenarios {
+  name = each(model.archive_fields + ["X-IMAP", "x-imap", "Subject"])
+  value = each("1 2", "DON'T DELETE THIS MESSAGE -- FOLDER INTERNAL DATA")
+  with_archives("{monday}Message-ID: <1>\n{name}: {value}\n\nhi\n\n", "", () => {
+    expect run_command("a -o new").stdout.starts_with("<1>: complete")
+    expect (read_file("new") else panic("it's saved")).ends_with("\n\nhi\n\n")
+  })
+}
+
 // Generated offsets are mostly small, so this tries each one, even before the Message-ID.
 test "wherever a copy is cut, the message that's joined to it is saved whole" with scenarios {
   line_end = each("\n", "\r\n")
