@@ -38,7 +38,8 @@
 - If a message starts with an earlier mailbox's From line, every ">" before that is the archives'.
 - The archive's fields stay where a header is too malformed to read, except that a Content-Length
   line there is still left out of the new archive.
-- The first message of a Dovecot or Alpine folder, which holds its own data, is left out.
+- The first message of a Dovecot or Alpine folder, which holds its own data, is left out. It's known
+  by an X-IMAP field and "FOLDER INTERNAL DATA" in its subject.
 - Where an archive is cut in what may be one of those fields' names, a quoted ">From ", or the first
   four letters of the next From line, those bytes give way to other copies as a last line ending
   does, even if the line has been ended since. If no copy contradicts them they're kept, and the

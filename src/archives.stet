@@ -3,6 +3,7 @@
 import io
 import system
 import extra/mbox
+import extra/mime
 import ./fragments { Fragment }
 import ./identity { Identity }
 import ./readings { Readings }
@@ -85,7 +86,7 @@ fn Listing.add_archive(edit self, archive: Archive, breaks: [Size]) {
 
 fn Listing.add(edit self, take place: Place, take stored: mbox.Message) {
   if separators.may_hide_messages(stored.bytes) { @suspects.push(place) }
-  if place.number == 1 and stored.is_folder_data() { return }
+  if place.number == 1 and is_folder_data(stored) { return }
 
   envelope = Envelope { sender: stored.sender, received_at: stored.received_at }
   identity = Identity.of(Fragment.of(stored).bytes)
@@ -188,6 +189,14 @@ fn size_without_cut_separator(file: io.File) -> Size {
   line = tail.cut_last('\n').1 else tail
   is_one_line = line.size < max_separator_bytes and not line.trim_end().has('\r')
   if is_one_line and line.starts_with("From ") { size - line.size } else { size }
+}
+
+// The library only looks for an X-IMAP field, which mail may have too.
+fn is_folder_data(stored: mbox.Message) -> Bool {
+  if not stored.is_folder_data() { return false }
+
+  subject = mime.Headers.parse(stored.bytes).get("Subject") else return false
+  subject.contains("FOLDER INTERNAL DATA")
 }
 
 // Orders by date, with the undated last.
