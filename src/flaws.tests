@@ -24,6 +24,14 @@ test "a message with no parts is incomplete if it shows any sign of a cut" {
   expect find_flaws("{base64_header}{body}\n", is_disputed: false) == [:cut(:in_base64)]
 }
 
+const uuencoded = "Content-Transfer-Encoding: x-uuencode\n\nbegin 644 a\n#86)C\n`\nend\n"
+const quoted_header = "Content-Transfer-Encoding: quoted-printable\n\n"
+
+test "a cut shows in uuencode and quoted-printable too" {
+  message = each(uuencoded.trim_suffix("`\nend\n"), "{quoted_header}caf=C\n")
+  expect find_flaws(message, is_disputed: false) != []
+}
+
 test "a multipart's own body is never taken for Base64" {
   expect find_flaws("Content-Transfer-Encoding: base64\n{multipart}", is_disputed: false) == []
 }
