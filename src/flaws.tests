@@ -32,6 +32,23 @@ test "a cut shows in uuencode and quoted-printable too" {
   expect find_flaws(message, is_disputed: false) != []
 }
 
+test "wherever an encoded body is cut, it's complete only if it can still be decoded" {
+  whole = each(uuencoded, "{base64_header}aGVs\nbG8=\n", "{quoted_header}caf=C3=A9=\n =3D\n")
+    .replace("\n", each("\n", "\r\n"))
+  for size in mime.Headers.parse(whole).raw.size + 1..=whole.size {
+    message = "{whole[..size].trim_end()}\n"
+    part = mime.parse(message, parse_limits).0
+    can_be_decoded = {
+      _ = part.decoded_body_strict()
+      true
+    } catch _ {
+      false
+    }
+
+    expect find_flaws(message, is_disputed: false).is_empty() == can_be_decoded
+  }
+}
+
 test "a multipart's own body is never taken for Base64" {
   expect find_flaws("Content-Transfer-Encoding: base64\n{multipart}", is_disputed: false) == []
 }
