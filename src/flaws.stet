@@ -16,6 +16,8 @@ pub table Cut | description: Str {
   in_header   | "it ends in its header"
   in_line     | "it ends in the middle of a line"
   in_base64   | "its Base64 is cut off or damaged"
+  in_uuencode | "its uuencode is cut off or damaged"
+  in_escape   | "it ends in the middle of a quoted-printable byte"
 }
 
 // Whether the flaw means that something is missing, and not just that the message is badly written.
@@ -76,9 +78,18 @@ fn find_cut(bytes: [u8], message: mime.Part) -> Cut? {
 
   // With no closing boundary to look for, this is all that can show a cut that an archive has
   // hidden by ending the line.
-  if not message.is_multipart and message.headers.transfer_encoding() is :base64 {
-    _ = message.decoded_body_strict() catch _ { return :in_base64 }
-  }
+  if message.is_multipart { return none }
 
-  none
+  match message.headers.transfer_encoding() {
+    :base64 if not can_be_decoded(message) => :in_base64
+    :uuencode if not can_be_decoded(message) => :in_uuencode
+    // Whole mail often has a stray "=", so only the very end counts.
+    :quoted_printable if message.body.trim_end() is [.., '=', '0'..='9' | 'A'..='F'] => :in_escape
+    else => none
+  }
+}
+
+fn can_be_decoded(message: mime.Part) -> Bool {
+  _ = message.decoded_body_strict() catch _ { return false }
+  true
 }

@@ -38,15 +38,19 @@ test "wherever an encoded body is cut, it's complete only if it can still be dec
   for size in mime.Headers.parse(whole).raw.size + 1..=whole.size {
     message = "{whole[..size].trim_end()}\n"
     part = mime.parse(message, parse_limits).0
-    can_be_decoded = {
+    is_decoded = {
       _ = part.decoded_body_strict()
       true
     } catch _ {
       false
     }
 
-    expect find_flaws(message, is_disputed: false).is_empty() == can_be_decoded
+    expect find_flaws(message, is_disputed: false).is_empty() == is_decoded
   }
+}
+
+test "a stray = in quoted-printable is no sign of a cut" {
+  expect find_flaws("{quoted_header}{each("a=1\nb\n", "a=x\n")}", is_disputed: false) == []
 }
 
 test "a multipart's own body is never taken for Base64" {
