@@ -39,6 +39,11 @@ test "a disputed message ends at the dispute" with scenarios {
   )
 }
 
+test "the date that's given to an undated message doesn't replace its real one" with scenarios {
+  whole = "{monday}Message-ID: <1>\n\nhello\n\n"
+  expect_archive("From - Thu Jan  1 00:00:00 1970\nMessage-ID: <1>\n\nhel\n\n", whole, whole)
+}
+
 test "mail with no Message-ID is kept, once" with scenarios {
   expect_archive(
     "{monday}To: c\n\none\n\n{tuesday}To: c\n\ntwo\n\n",
