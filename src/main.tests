@@ -541,6 +541,17 @@ test "a copy that's cut twice, or rebuilt before, takes nothing from a whole one
   })
 }
 
+test "rebuilding in two runs gives the same archive as in one, whatever the dates" with scenarios {
+  a = "{each(Separator.all).line()}\nMessage-ID: <1>\n\nhel\n\n{monday}Message-ID: <2>\n\ntwo\n\n"
+  with_archives(a, "{each(Separator.all).line()}\nMessage-ID: <1>\n\nhello\n\n", () => {
+    for command in ["a b -o once", "a -o c", "c b -o twice"] {
+      expect run_command(command).exit_code == 0
+    }
+
+    expect read_file("twice") == read_file("once")
+  })
+}
+
 // The pieces that mean something to the mbox and MIME parsers.
 table Piece | text: Str {
   separator | monday
