@@ -65,6 +65,7 @@
   so only the report may show that it's cut.
 - Messages are written and reported oldest first, by the earliest From line among their copies,
   which is the one that's kept. Ties go by sender and then Message-ID, and undated ones come last.
+  They're saved with the start of 1970, and that date counts as none when it's read.
 - Copies are listed by their archive's name. A name that's given twice is read once.
 - Parts are numbered as in IMAP, and an attached message is one part. A message whose parts nest
   more than 100 deep is incomplete.

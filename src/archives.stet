@@ -88,7 +88,9 @@ fn Listing.add(edit self, take place: Place, take stored: mbox.Message) {
   if separators.may_hide_messages(stored.bytes) { @suspects.push(place) }
   if place.number == 1 and is_folder_data(stored) { return }
 
-  envelope = Envelope { sender: stored.sender, received_at: stored.received_at }
+  // The start of 1970 is what an mbox writer puts when it has no date, as this program's does.
+  received_at = if stored.received_at == Moment.epoch() { none } else { stored.received_at }
+  envelope = Envelope { sender: stored.sender, received_at }
   identity = Identity.of(Fragment.of(stored).bytes)
   edit entry = @entries.get_or_insert(identity, Entry { identity, envelope, places: [] })
   if envelope.sort_key() < entry.envelope.sort_key() { entry.envelope = envelope }
