@@ -22,3 +22,23 @@ test "an archive that changes between the two passes is refused" {
   )
   expect read_copies(entry) fails io.Error { reason: :changed, .. }
 }
+
+// Counts the reads of the archive that come before its first message is handed over.
+fn reads_for_first_message(header: Str) -> Int {
+  rest = "{separator}To: c\n\n{"x".repeat(1000)}\n\n".repeat(2000)
+  io.save("a", "{separator}{header}\nhi\n\n{rest}")
+  file = io.open("a")
+  before = count_reads()
+  var reads = 0
+  each_message(file, Archive { path: "a", name: "a" }, [file.size()], (place, _) => {
+    if place.number == 1 { reads = count_reads() - before }
+  })
+
+  reads
+}
+
+fn count_reads() -> Int { Disk.read_at.calls.size + Disk.read_at_yielding.calls.size }
+
+test "a Content-Length that's far too long doesn't bring the rest of the archive into memory" {
+  expect 1 <= reads_for_first_message("Content-Length: 4294967295\n") <= 3
+}
