@@ -42,3 +42,9 @@ fn count_reads() -> Int { Disk.read_at.calls.size + Disk.read_at_yielding.calls.
 test "a Content-Length that's far too long doesn't bring the rest of the archive into memory" {
   expect 1 <= reads_for_first_message("Content-Length: 4294967295\n") <= 3
 }
+
+test "a message is read without the rest of the archive, whatever length it claims" {
+  length = each("0", "3", "1000000", "1999999", "+2000000", "9".repeat(30), "-1", "x")
+  name = each("Content-Length: ", "content-length:", "Content-Length: 3\nContent-Length:\t")
+  expect 1 <= reads_for_first_message("{name}{length}{each("\n", " \r\n")}") <= 3
+}
