@@ -172,7 +172,9 @@ fn each_message(
     reader.max_message_bytes = system.no_limit
 
     var start = first
-    while reader.next(() => input.next()) is some(stored) {
+    loop {
+      reader.trusts_content_length = length_may_fit(file, start, end)
+      stored = reader.next(() => input.next()) else break
       number += 1
       visit(Place { archive, number, start, size: first + reader.offset() - start }, stored)
       start = first + reader.offset()
@@ -180,6 +182,26 @@ fn each_message(
 
     first = end
   }
+}
+
+// To see whether a Content-Length fits, the mbox reader holds all that it spans, which may be the
+// rest of the archive. So this looks ahead in the file, and returns false if it surely doesn't.
+fn length_may_fit(file: io.File, start: Size, end: Size) -> Bool {
+  var lines = file.reader(at: start, max_bytes: end - start), length: Size? = none
+  _ = lines.read_until('\n')
+  while lines.read_until('\n') is some(line) and not (line.is_empty() or line == "\r".bytes) {
+    if line.starts_with("From ") { return true }  // The header may have ended there.
+    if line.starts_with_no_case_ascii("Content-Length:") {
+      length = line["Content-Length:".size..].trim().parse_size_clamped()
+    }
+  }
+
+  body_end = lines.position() + (length else return true)
+  if body_end > end { return false }
+
+  size = min(end - body_end, "\r\nFrom ".size)
+  after = file.read_exact(body_end, size) else fail file.error(:changed)
+  after.trim().is_empty() or after.trim_start().starts_with("From ")
 }
 
 // An archive may have been cut off in a separator line. The reader would take what's left of that
