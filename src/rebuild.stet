@@ -29,6 +29,18 @@ pub fn rebuild(fragments: [Fragment]) -> Rebuilt {
     }
   }
 
+  // What an archive may have added to one copy never costs another any of its own bytes.
+  claim every fragment in fragments { fragment.sure_size <= result.bytes.size }
+    or any first in fragments {
+      any second in fragments {
+        differ_at(
+          first.bytes[..first.sure_size],
+          second.bytes[..second.sure_size],
+          result.bytes.size,
+        )
+      }
+    }
+
   // Copies that agree lose nothing, not even a doubtful ending.
   claim if all_agree(fragments) {
     every fragment in fragments { fragment.bytes.size <= result.bytes.size }
