@@ -10,6 +10,16 @@
   from the start of the message, so a copy with one more Received line is disputed there, and the
   rebuilt message ends there, even if that leaves it empty. The same goes for LF against CR LF, and
   for two messages that share a Message-ID. Keep the old archives.
+- **Should more fields count as the archive's?** Gmail's X-Gmail-Labels and mutt's Lines don't. So
+  two Takeouts of a message whose labels changed are disputed in the header, and the body is lost.
+- **Is a run of zero bytes at the end of a copy a cut?** A failing disk can leave one. It's taken for
+  the copy's own, so a whole copy is disputed there.
+- **When nothing shows whether a message is inside a cut one, should they be split?** They aren't,
+  since a whole message may have another pasted into it. There's a warning, but the two are saved as
+  one, which may be called complete. Splitting them would cut short the whole one instead.
+- **Should a whole copy outweigh what may be the start of the next From line?** It doesn't, as the
+  longest copy has to be kept. So an archive that's cut in that line's first four letters adds them
+  to the message before. So does one that's cut before the line's year, if the line was then ended.
 - **Whose is the ">" of a ">From " line, in a copy with a Content-Length field?** Mutt and Dovecot
   write that field and don't quote, but other programs quote and keep a sender's field. The body is
   taken as it's stored if the length fits, and is unquoted if not. A cut can change which it is, so
@@ -19,6 +29,11 @@
   no parts nearly always parses, so any other sign of a cut also makes it incomplete. If it shows
   none, it's called complete, though it may have been cut at what now looks like the end of a line.
   A Content-Length that's too long isn't taken for such a sign, since senders' are often wrong.
+  But mutt's and Dovecot's are right, so there it would show nearly every cut of a plain message.
+- **May the program use the new archive's folder?** It may only write that one file, so it can't
+  reserve the name. A file that appears there while the archive is being synced to disk is replaced.
+  So two runs that start together with one name can both succeed, and only the later one's is kept.
+- **Should the new archive be private?** It has any new file's permissions, whatever the old ones had.
 
 ## Rules that must always hold
 1. No byte is made up: each byte of a rebuilt message is in some copy, at the same offset.
@@ -37,7 +52,8 @@
   keywords, and sizes and offsets don't count those fields, the From line or the quoting of ">From ".
 - If a message starts with an earlier mailbox's From line, every ">" before that is the archives'.
 - The archive's fields stay where a header is too malformed to read, except that a Content-Length
-  line there is still left out of the new archive.
+  line there is still left out of the new archive. So a copy that's cut in a header with a stray
+  line may keep them, and be disputed with a whole one that doesn't.
 - The first message of a Dovecot or Alpine folder, which holds its own data, is left out. It's known
   by an X-IMAP field and "FOLDER INTERNAL DATA" in its subject.
 - Where an archive is cut in what may be one of those fields' names, a quoted ">From ", or the first
@@ -46,7 +62,8 @@
   message is incomplete unless that line was ended.
 - Two copies that differ only in their last line endings, such as LF and CR LF, are disputed there.
 - An archive's unfinished last line that starts with "From " is taken for a separator. It's left
-  out, with a warning on standard error.
+  out, with a warning on standard error, even if it was really the last line of an unquoted body.
+- A From line with just a name and no date, such as "From root", isn't a separator.
 - Once a cut has spoiled its Content-Length, an unquoted body ends at any line of its own that looks
   like a separator, and the rest is read as another message.
 - A cut copy may hide later messages: its Content-Length may happen to end where one of them does,
@@ -70,5 +87,5 @@
 - Parts are numbered as in IMAP, and an attached message is one part. A message whose parts nest
   more than 100 deep is incomplete.
 - If any archive can't be read, or doesn't begin as an mbox does, nothing is written.
-- The new archive's name has to be free when the run starts, and again just before it's saved. Of
-  two runs that save to one name at the same instant, the later wins.
+- The new archive's name has to be free when the run starts, and again after its last message is
+  written.
