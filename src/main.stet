@@ -104,6 +104,11 @@ fn reassemble(sources: [Archive], out: Path) -> Report {
 }
 
 fn write_messages(entries: [Entry], add: fn([u8]) fails io.Error) -> Report {
+  // `reassemble` claims this too, and it's quicker to prove here.
+  claim before Report.add(_, entry, rebuilt) {
+    last archives.read_copies(entry) returned fragments and rebuilt == rebuild(fragments)
+  }
+
   // Each message has one turn, in order.
   claim before Report.add(_, entry, _) { entries.get(Report.add.calls.size) == entry }
   claim if succeeds { mbox.write.calls.size == entries.size }
