@@ -222,6 +222,86 @@ test "the report says what each copy gave, what's disputed and what's missing" w
   })
 }
 
+// Runs the program on the archives a and b. `saved` has the messages that the new one should hold.
+fn expect_run(a: Str, b: Str, expected: CommandResult, saved: [Text]) {
+  with_archives(a, b, () => {
+    expect run_command("a b --out new") == expected
+    expect read_file("new") == archive_of(saved)
+  })
+}
+
+// An archive of these messages, which are already quoted.
+fn archive_of(messages: [Text]) -> Text { messages.map(message => "{monday}{message}\n").join("") }
+
+test "a body that's shorter than its Content-Length is incomplete" with scenarios {
+  report = """
+    <1@x>: incomplete, 28 bytes
+      a #1: contributed 28 of its 28 bytes
+      problem: its body is shorter than its Content-Length says
+      missing: the rest of part 1 (text/plain)
+
+    <2@x>: incomplete, 34 bytes
+      a #2: contributed 28 of its 28 bytes
+      b #1: contributed 34 of its 34 bytes, 6 found in no other copy
+      problem: its body is shorter than its Content-Length says
+      missing: the rest of part 1 (text/plain)
+
+    2 messages: 0 complete, 2 incomplete
+
+    """
+  expect_run(
+    archive_of([
+      "Message-ID: <1@x>\nContent-Length: 20\n\nDear Ann\n",
+      "Message-ID: <2@x>\nContent-Length: 500\n\nDear Bob\n",
+    ]),
+    archive_of(["Message-ID: <2@x>\n\nDear Bob\nHello\n"]),
+    CommandResult { exit_code: 1, stdout: report },
+    ["Message-ID: <1@x>\n\nDear Ann\n", "Message-ID: <2@x>\n\nDear Bob\nHello\n"],
+  )
+}
+
+test "a Content-Length shows no cut if it's met, outdone, on a multipart or not a number"
+    with scenarios {
+  multipart = "Message-ID: <3@x>\nContent-Type: multipart/mixed; boundary=b\n"
+  report = """
+    <1@x>: complete, 34 bytes
+      a #1: contributed 28 of its 28 bytes
+      b #1: contributed 34 of its 34 bytes, 6 found in no other copy
+
+    <2@x>: complete, 28 bytes
+      a #2: contributed 28 of its 28 bytes
+      b #2: contributed 28 of its 28 bytes
+
+    <3@x>: complete, 75 bytes
+      a #3: contributed 75 of its 75 bytes
+
+    <4@x>: complete, 28 bytes
+      a #4: contributed 28 of its 28 bytes
+
+    4 messages: 4 complete, 0 incomplete
+
+    """
+  expect_run(
+    archive_of([
+      "Message-ID: <1@x>\nContent-Length: 15\n\nDear Ann\n",
+      "Message-ID: <2@x>\nContent-Length: 900\n\nDear Bob\n",
+      "{multipart}Content-Length: 900\n\n--b\n\nhi\n--b--\n",
+      "Message-ID: <4@x>\nContent-Length: lots\n\nDear Dee\n",
+    ]),
+    archive_of([
+      "Message-ID: <1@x>\n\nDear Ann\nHello\n",
+      "Message-ID: <2@x>\nContent-Length: 9\n\nDear Bob\n",
+    ]),
+    CommandResult { stdout: report },
+    [
+      "Message-ID: <1@x>\n\nDear Ann\nHello\n",
+      "Message-ID: <2@x>\n\nDear Bob\n",
+      "{multipart}\n--b\n\nhi\n--b--\n",
+      "Message-ID: <4@x>\n\nDear Dee\n",
+    ],
+  )
+}
+
 test "it exits with 0 if all is complete, and a sender can't control the terminal" with scenarios {
   report = "<\u{fffd}[2J>: complete, 20 bytes\n  a #1: contributed 20 of its 20 bytes\n\n"
   with_archives("{monday}Message-ID: <\u{1b}[2J>\n\n\n", "", () => {
