@@ -567,6 +567,32 @@ test "every message that an archive has whole is saved whole" (mailbox: Mailbox,
   })
 }
 
+// The copy has its true length, and is cut at each byte of its body. Its archive may stop there, or
+// end the line and go on. Another copy may be cut in that length's digits.
+test "a plain message is complete just when its archive has all that its length counts"
+    with scenarios {
+  line_end = each("\n", "\r\n")
+  body = "Dear Ann,\n\nhello\n".replace("\n", line_end)
+  name = each("Content-Length: ", "content-length :", "Content-Length:\n\t0")
+  header = "{monday}Message-ID: <1>\n{name}{body.size}\n\n".replace("\n", line_end)
+  other = header[..header.trim_end().size - 1]
+  next = each<Text?>(none, "", "{tuesday}Message-ID: <2>\n\ntwo\n\n")
+  with_archives("", each("", other, "{other}{line_end}{line_end}"), () => {
+    for size in 1..=body.size {
+      var stored: Text = body[..size]
+      if next is not none {
+        stored.add(line_end.repeat(if stored.ends_with("\n") { 1 } else { 2 }))
+      }
+
+      write_file("a", "{header}{stored}{next else ""}")
+      result = run_command("a b -o new{size}")
+      expect result.stdout.starts_with("<1>: complete") == (stored.size >= body.size)
+      expect result.stdout.contains("  missing: ") == (stored.size < body.size)
+      expect result.exit_code == if stored.size < body.size { 1 } else { 0 }
+    }
+  })
+}
+
 // No field that a sender or a mail program adds makes a letter go missing, wherever it's filed.
 test "a letter is saved whatever other fields it has" with scenarios {
   name = each(model.archive_fields + ["X-IMAP", "x-imap", "Subject"])

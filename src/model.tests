@@ -39,7 +39,7 @@ pub fn reassemble(archives: [(Text, Text)]) -> List<Message> {
 
 // ## Reading
 
-type Held { name: Text, separator: Separator, text: Text = "" }
+type Held { name: Text, separator: Separator, text: Text = "", lengths: List<Int> = [] }
 
 fn Held.id(self) -> Text {
   "<{@text.cut('<').1?.cut('>').0 else panic("it has an ID")}>"
@@ -55,6 +55,8 @@ fn copies_in(name: Str, archive: Str) -> List<Held> {
         name: "{name} #{copies.size + 1}",
         separator: separator else panic("it's one of ours"),
       })
+    } else if line.strip_prefix("Content-Length:") is some(value) {
+      if value.trim().to_int() is some(length) { copies[copies.size - 1].lengths.push(length) }
     } else if not archive_fields.any(field => line.starts_with("{field}:")) {
       copies[copies.size - 1].text.add(if line.starts_with(">From ") { line[1..] } else { line })
     }
@@ -130,10 +132,17 @@ fn message_of(copies: [Held]) -> Message {
     one.text[..(size else one.sure_size())]
   })
 
-  is_complete = not is_disputed
+  looks_complete = not is_disputed
     and text.ends_with("\n")
     and header_size(text) is not none
     and mime.parse(text, mime.Limits {}).1 == []
+
+  // The generated lengths are all far too long, unless an archive is cut in their digits.
+  is_short = looks_complete
+    and not content_type(text).starts_with("multipart/")
+    and copies.any(one => one.lengths.any(length => length > body_size(text)))
+
+  is_complete = looks_complete and not is_short
 
   status = if is_complete { "complete" } else { "incomplete" }
   var report: List<Text> = ["{copies[0].id()}: {status}, {text.size} bytes"]
@@ -155,6 +164,8 @@ fn message_of(copies: [Held]) -> Message {
 
   missing = if is_disputed {
     missing_after_dispute(text, compared)
+  } else if is_short {
+    [parts_of(text).last()?.missing_from(text.size) else "the end of the message"]
   } else {
     missing_after_cut(text)
   }
@@ -277,3 +288,5 @@ fn header_size(text: Str) -> Int? {
   lines = lines_of(text)
   lines[..=try lines.find_where(line => is_empty_line(line))].sum(line => line.size)
 }
+
+fn body_size(text: Str) -> Int { text.size - (header_size(text) else text.size) }
