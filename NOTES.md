@@ -1,6 +1,9 @@
 # Notes
 
 ## Open questions about the spec
+- **Does a Content-Length fit if it counts the empty line after its copy?** It does, as it does for
+  the mbox reader, since a whole body may end in that line. So a cut of a byte or two can still be
+  called complete, if the line endings that its archive then added make up the length exactly.
 - **Which bytes belong to a copy, and which to its archive?** An mbox adds a line ending to a
   message that stops in mid-line, and mail programs add fields such as Status. Compared as stored,
   nearly every cut copy would be disputed at its last byte, and nearly every read message in its
@@ -28,8 +31,6 @@
 - **Is a clean parse enough to be complete?** The spec only says that it's needed. A message with
   no parts nearly always parses, so any other sign of a cut also makes it incomplete. If it shows
   none, it's called complete, though it may have been cut at what now looks like the end of a line.
-  A Content-Length that's too long isn't taken for such a sign, since senders' are often wrong.
-  But mutt's and Dovecot's are right, so there it would show nearly every cut of a plain message.
 - **May the program use the new archive's folder?** It may only write that one file, so it can't
   reserve the name. A file that appears there while the archive is being synced to disk is replaced.
   So two runs that start together with one name can both succeed, and only the later one's is kept.
@@ -45,11 +46,18 @@
 5. A message is called complete only when parsing it reports no problems.
 6. My archives are never changed, and the new one appears whole or not at all.
 7. A message that shows a cut or a dispute has a "missing:" line, and a complete one has none.
+8. A message that its Content-Length shows to be cut is never called complete.
 
 ## Other rules
 - The archive's own fields are Status, X-Status, X-Keywords, X-UID, X-IMAPbase, Content-Length,
   X-Mozilla-Status, X-Mozilla-Status2 and X-Mozilla-Keys. So the new archive has no read flags or
   keywords, and sizes and offsets don't count those fields, the From line or the quoting of ">From ".
+- A message with no parts that would be complete is incomplete if the smallest Content-Length among
+  its copies is more than the rebuilt body's size, unless some copy's length fits as it's stored.
+  Its saved bytes don't change. Only digits are a number, and any other value is ignored.
+- A length fits if it ends where its own copy does, so one that spans hidden messages doesn't.
+- If a copy stops at its Content-Length field, that may have lost digits. It can still show a cut,
+  but it doesn't count as the smallest, or as fitting, against another copy's.
 - If a message starts with an earlier mailbox's From line, every ">" before that is the archives'.
 - The archive's fields stay where a header is too malformed to read, except that a Content-Length
   line there is still left out of the new archive. So a copy that's cut in a header with a stray

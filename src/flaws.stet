@@ -1,6 +1,7 @@
 // Decides whether a rebuilt message is complete.
 import system
 import extra/mime
+import ./lengths { Length, shows_cut }
 
 // A message may have any size and any number of parts. Only its depth keeps the parser's limit.
 pub const parse_limits = mime.Limits {
@@ -18,6 +19,7 @@ pub table Cut | description: Str {
   in_base64   | "its Base64 is cut off or damaged"
   in_uuencode | "its uuencode is cut off or damaged"
   in_escape   | "it ends in the middle of a quoted-printable byte"
+  in_body     | "its body is shorter than its Content-Length says"
 }
 
 // Whether the flaw means that something is missing, and not just that the message is badly written.
@@ -39,8 +41,17 @@ pub spec fn stops_short(bytes: [u8], is_disputed: Bool, problems: [mime.Recovera
     or problems.has(:partial_message)
 }
 
+// Whether it has no parts, and a body that's shorter than a length, with no sure one to excuse it.
+pub spec fn falls_short_of(lengths: [Length], message: mime.Part) -> Bool {
+  not message.is_multipart
+    and (any length in lengths { length.size > message.body.size })
+    and every length in lengths {
+      length.may_be_cut or (length.size > message.body.size and not length.fits)
+    }
+}
+
 // Returns nothing if the message is complete.
-pub fn find_flaws(bytes: [u8], is_disputed: Bool) -> List<Flaw> {
+pub fn find_flaws(bytes: [u8], is_disputed: Bool, lengths: [Length] = []) -> List<Flaw> {
   claim if result.is_empty() { mime.parse(bytes, parse_limits).1.is_empty() }
 
   // Nobody is told that they have the whole message when it stops at a dispute or in mid-line.
@@ -50,11 +61,25 @@ pub fn find_flaws(bytes: [u8], is_disputed: Bool) -> List<Flaw> {
     any flaw in result { flaw.is_loss() }
   }
 
+  // Nor when it has no parts, and is shorter than all of its copies say.
+  claim if result.is_empty() {
+    not falls_short_of(lengths, mime.parse(bytes, parse_limits).0)
+  }
+
+  claim if result.has(:cut(:in_body)) { falls_short_of(lengths, mime.parse(bytes, parse_limits).0) }
+
   (message, problems) = mime.parse(bytes, parse_limits)
   var flaws = List<Flaw>()
   if is_disputed { flaws.push(:disputed) }
   if find_cut(bytes, message) is some(cut) { flaws.push(:cut(cut)) }
-  flaws + problems.map(problem => Flaw.malformed(problem))
+  flaws.append(problems.map(problem => Flaw.malformed(problem)))
+
+  // Senders' lengths are often wrong, so they only count where nothing else can show a cut.
+  if flaws.is_empty() and not message.is_multipart and shows_cut(lengths, message.body.size) {
+    flaws.push(:cut(:in_body))
+  }
+
+  flaws
 }
 
 // Whether the empty line that ends the part's header is there.

@@ -65,3 +65,12 @@ test "a message may have more parts than the parser allows by default" {
   message = multipart.replace("--b--", "{"--b\n\nx\n".repeat(10_001)}--b--")
   expect find_flaws(message, is_disputed: false) == []
 }
+
+test "a length only counts against a message with no parts that would be complete" {
+  lengths = [Length { size: 900 }]
+  expect find_flaws("To: a\n\n{each("", "hi\n")}", is_disputed: false, lengths) == [:cut(:in_body)]
+
+  message = each(multipart, "To: a\n\nh", "To: a\n", "To: a\nDear Ann,\n\nhi\n")
+  is_disputed = each(false, true)
+  expect find_flaws(message, is_disputed, lengths) == find_flaws(message, is_disputed)
+}

@@ -1,13 +1,16 @@
 // Tells a copy of a message apart from what its archive added to it.
 import extra/mbox
+import ./lengths { Length }
 
 // One archive's copy of a message. The first `sure_size` bytes are surely the message's own. The
 // few after them are its doubtful ending, which the archive may have added. An archive can write
 // more after a cut, so that ending may have several layers. `likely_size` leaves out just the last.
+// `lengths` are what its Content-Length fields said.
 pub type Fragment {
   pub readonly bytes: List<u8>,
   pub readonly sure_size: Size,
   pub readonly likely_size: Size,
+  pub readonly lengths: List<Length>,
 } where sure_size <= likely_size <= bytes.size
   claim archive_may_have_written(@bytes, @likely_size)
   claim has_layers_from(@bytes, @sure_size, max_layers)
@@ -55,13 +58,13 @@ const archive_fields: List<Text> = [
   "X-Mozilla-Status2", "X-Mozilla-Keys",
 ]
 
-pub fn Fragment.of(take stored: mbox.Message) -> Fragment {
+pub fn Fragment.of(take stored: mbox.Message, lengths: [Length] = []) -> Fragment {
   claim result.bytes == without_archive_fields(old stored)
 
   bytes = without_archive_fields(stored)
   sure_size = size_without_layers(bytes, max_layers)
   likely_size = bytes.size - last_layer(bytes).size
-  Fragment { bytes, sure_size, likely_size }
+  Fragment { bytes, sure_size, likely_size, lengths }
 }
 
 pub fn Fragment.sure_bytes(self) -> [u8] { @bytes[..@sure_size] }

@@ -554,15 +554,22 @@ fn Filed.stored(self, number: Int, line_end: Str, later: [Text]) -> Text {
 test "every message that an archive has whole is saved whole" (mailbox: Mailbox, is_crlf: Bool)
     with scenarios {
   line_end = if is_crlf { "\r\n" } else { "\n" }
-  var damaged = List<Text>(), spares = "", all = ""
+  var damaged = List<Text>(), spares = "", all = "", false_alarms = 0
   for number, filed in reverse mailbox {
     damaged.insert(0, filed.stored(number, line_end, damaged))
     all.insert(0, filed.whole(number, line_end))
     if filed.cut is not none { spares.add(filed.whole(number, line_end)) }
+
+    // A length that's made up to span later messages is more than a plain letter's whole body.
+    is_spanning = damaged[0].contains("Content-Length") and filed.overrun > 0 and damaged.size > 1
+    if is_spanning and filed.letter is :plain { false_alarms += 1 }
   }
 
   with_archives(damaged.join(""), spares, () => {
-    expect run_command("a b -o new").exit_code == 0
+    result = run_command("a b -o new")
+    expect result.exit_code == if false_alarms == 0 { 0 } else { 1 }
+    expect result.stdout.ends_with(" complete, {false_alarms} incomplete\n")
+    expect result.stdout.count("shorter than its Content-Length") == false_alarms
     expect mbox.parse(read_file("new") else panic("it's saved")) == mbox.parse(all)
   })
 }

@@ -6,6 +6,7 @@
 import system
 import extra/mbox
 import ./fragments { Fragment }
+import ./lengths { Length, find_lengths }
 import ./stitch { agree, stitch }
 
 // The ways to read one stored copy. The first is the mbox reader's own.
@@ -16,10 +17,11 @@ pub fn read(stored: [u8]) -> Readings? {
   var messages = mbox.parse(stored) catch mbox.FormatError(_) { return none }
   if messages.size != 1 { return none }
 
-  var readings: List<Fragment> = [Fragment.of(messages.remove(0))]
+  lengths = find_lengths(stored)
+  var readings: List<Fragment> = [Fragment.of(messages.remove(0), lengths)]
   if has_length_field(stored) and stored.contains(">From ") {
     for keeps_quoting in [true, false] {
-      if read_as(stored, keeps_quoting) is some(other) { readings.push_unique(other) }
+      if read_as(stored, keeps_quoting, lengths) is some(other) { readings.push_unique(other) }
     }
   }
 
@@ -106,12 +108,12 @@ fn has_length_field(stored: [u8]) -> Bool {
 }
 
 // Returns none if that way of reading makes several messages of it.
-fn read_as(stored: [u8], keeps_quoting: Bool) -> Fragment? {
+fn read_as(stored: [u8], keeps_quoting: Bool, lengths: [Length]) -> Fragment? {
   var reader = mbox.Reader.new(), input: List<u8>? = copy stored
   reader.max_message_bytes = system.no_limit
   reader.keeps_quoting = keeps_quoting
   reader.trusts_content_length = keeps_quoting
 
   message = try (reader.next(() => input.take()) catch _ { none })
-  if reader.offset() == stored.size { Fragment.of(message) } else { none }
+  if reader.offset() == stored.size { Fragment.of(message, lengths) } else { none }
 }

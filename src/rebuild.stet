@@ -1,10 +1,12 @@
 // Rebuilds one message from its copies.
 import ./fragments { Fragment }
+import ./lengths { Length }
 import ./stitch { agree, differ_at, stitch, stitch_ignores_order }
 
 // `copies` has the bytes of each fragment that were compared, in the fragments' order.
 // `is_disputed` means that they differ on the byte that would come after `bytes`.
-pub data Rebuilt { bytes: List<u8>, is_disputed: Bool, copies: List<[u8]> }
+// `lengths` has every fragment's.
+pub data Rebuilt { bytes: List<u8>, is_disputed: Bool, copies: List<[u8]>, lengths: List<Length> }
 
 pub fn rebuild(fragments: [Fragment]) -> Rebuilt {
   // No byte is made up: one copy holds them all.
@@ -50,7 +52,8 @@ pub fn rebuild(fragments: [Fragment]) -> Rebuilt {
   likely = stitch(fragments.map(fragment => likely_bytes_given(fragment, sure.bytes)))
   copies = fragments.map(fragment => compared_bytes(fragment, sure.bytes, likely.bytes))
   stitched = stitch(copies)
-  Rebuilt { bytes: take stitched.bytes, is_disputed: stitched.is_disputed, copies }
+  lengths = fragments.flat_map(fragment => fragment.lengths)
+  Rebuilt { bytes: take stitched.bytes, is_disputed: stitched.is_disputed, copies, lengths }
 }
 
 // Leaves out what other copies contradict of a doubtful ending, since that shows that it was the

@@ -18,8 +18,10 @@ pub type Report {
 
 pub fn Report.new() -> Report { Report {} }
 
-pub spec fn is_complete(rebuilt: Rebuilt) -> Bool {
-  find_flaws(rebuilt.bytes, rebuilt.is_disputed).is_empty()
+pub spec fn is_complete(rebuilt: Rebuilt) -> Bool { flaws_of(rebuilt).is_empty() }
+
+fn flaws_of(rebuilt: Rebuilt) -> List<Flaw> {
+  find_flaws(rebuilt.bytes, rebuilt.is_disputed, rebuilt.lengths)
 }
 
 // `rebuilt` has to have a copy for each of the entry's places, in the same order.
@@ -27,8 +29,7 @@ pub fn Report.add(edit self, entry: Entry, rebuilt: Rebuilt) {
   proved require rebuilt.copies.size == entry.places.size
   claim @complete == old @complete + if is_complete(rebuilt) { 1 } else { 0 }
   claim @incomplete == old @incomplete + if is_complete(rebuilt) { 0 } else { 1 }
-  claim @lines
-    == old @lines + paragraph(entry, rebuilt, find_flaws(rebuilt.bytes, rebuilt.is_disputed))
+  claim @lines == old @lines + paragraph(entry, rebuilt, flaws_of(rebuilt))
 
   // Nobody is left to wonder what a message lacks.
   spec problems = mime.parse(rebuilt.bytes, parse_limits).1
@@ -36,7 +37,7 @@ pub fn Report.add(edit self, entry: Entry, rebuilt: Rebuilt) {
     @lines[@lines.size - 2].starts_with("  missing: ")
   }
 
-  flaws = find_flaws(rebuilt.bytes, rebuilt.is_disputed)
+  flaws = flaws_of(rebuilt)
   if flaws.is_empty() { @complete += 1 } else { @incomplete += 1 }
   @lines.append(paragraph(entry, rebuilt, flaws))
 }

@@ -1,0 +1,43 @@
+// Decides whether the copies' Content-Length fields show that a message is cut.
+import extra/mime
+
+// One such field. `fits` means that it ends where its copy does in the archive, before or after the
+// empty line there. `may_be_cut` means that the copy stops at it, so it may have lost digits.
+pub data Length { size: Size, fits: Bool = false, may_be_cut: Bool = false }
+
+// `stored` is one message as its archive has it, with its separator line.
+pub fn find_lengths(stored: [u8]) -> List<Length> {
+  // An earlier mailbox's From line may come next, and its quote would hide the header.
+  var message = stored
+  while message.trim_start_chars(">").starts_with("From ") or message is [' ' | '\t', ..] {
+    message = message.cut('\n').1 else []
+  }
+
+  headers = mime.Headers.parse(message)
+  body = message[headers.raw.size..]
+  fields = headers.fields()
+  var lengths = List<Length>()
+  for at, field in fields {
+    if not field.name.equals_no_case_ascii("Content-Length") { continue }
+
+    size = field.unfolded_value().parse_size_clamped() else continue
+    fits = size <= body.size and body[size..] is [] | ['\n'] | ['\r', '\n']
+
+    // The first letters of the next separator line may follow a cut.
+    may_be_cut = at == fields.size - 1 and "From".bytes.starts_with(body)
+    lengths.push(Length { size, fits, may_be_cut })
+  }
+
+  lengths
+}
+
+// `lengths` are those of all the message's copies, and `body_size` is the rebuilt body's.
+pub fn shows_cut(lengths: [Length], body_size: Size) -> Bool {
+  lengths.any(length => length.size > body_size)
+    and not lengths.any(length => length.vouches_for(body_size))
+}
+
+// A length that has lost digits can still show a cut, but it can't show that there's none.
+fn Length.vouches_for(self, body_size: Size) -> Bool {
+  not @may_be_cut and (@fits or @size <= body_size)
+}
