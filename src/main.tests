@@ -302,6 +302,57 @@ test "a Content-Length shows no cut if it's met, outdone, on a multipart or not 
   )
 }
 
+fn zeros(count: Size) -> Text { "\u{0}".repeat(count) }
+
+fn zeros_warning(name: Str) -> Text {
+  "reassemble: {name} ends in zero bytes, which are left out\n"
+}
+
+test "an archive that ends in zero bytes stops where they begin" with scenarios {
+  ann = "Message-ID: <1@x>\n\nDear Ann\n"
+  bob = "Message-ID: <2@x>\n\nDear Bob\n"
+  report = """
+    <1@x>: complete, 28 bytes
+      a #1: contributed 26 of its 26 bytes
+      b #1: contributed 28 of its 28 bytes, 2 found in no other copy
+
+    <2@x>: complete, 28 bytes
+      c #1: contributed 28 of its 28 bytes
+
+    2 messages: 2 complete, 0 incomplete
+
+    """
+  cut_warning = "reassemble: c is cut off in the From line of a message\n"
+  warnings = "{zeros_warning("a")}{zeros_warning("c")}{cut_warning}{zeros_warning("d")}"
+  with_archives("{monday}{ann.trim_suffix("n\n")}{zeros(40)}", archive_of([ann]), () => {
+    write_file("c", "{archive_of([bob])}From a@x Mo{zeros(1200)}")
+    write_file("d", zeros(16))
+    expect run_command("a b c d --out new") == CommandResult { stdout: report, stderr: warnings }
+    expect read_file("new") == archive_of([ann, bob])
+  })
+}
+
+test "zero bytes anywhere else are the copy's own" with scenarios {
+  report = """
+    <1@x>: incomplete, 24 bytes
+      a #1: contributed 24 of its 28 bytes
+      b #1: contributed 24 of its 28 bytes
+      disputed at offset 24, after "Message-ID: <1@x>\\n\\nDear ":
+        a #1 has "\\x00\\x00n\\n"
+        b #1 has "Ann\\n"
+      missing: the rest of part 1 (text/plain)
+
+    1 message: 0 complete, 1 incomplete
+
+    """
+  expect_run(
+    archive_of(["Message-ID: <1@x>\n\nDear {zeros(2)}n\n"]) + zeros(8),
+    archive_of(["Message-ID: <1@x>\n\nDear Ann\n"]),
+    CommandResult { exit_code: 1, stdout: report, stderr: zeros_warning("a") },
+    ["Message-ID: <1@x>\n\nDear \n"],
+  )
+}
+
 test "it exits with 0 if all is complete, and a sender can't control the terminal" with scenarios {
   report = "<\u{fffd}[2J>: complete, 20 bytes\n  a #1: contributed 20 of its 20 bytes\n\n"
   with_archives("{monday}Message-ID: <\u{1b}[2J>\n\n\n", "", () => {
