@@ -753,3 +753,42 @@ test "damage after the first line never stops a run" (a: List<Piece>, b: List<Pi
     }
   })
 }
+
+// Checks that adding zeros to the archive a changes nothing but the warnings.
+fn expect_same_with_zeros(archive: Str, count: Size) {
+  write_file("a", archive)
+  plain = run_command("a b -o plain")
+  write_file("a", "{archive}{zeros(count)}")
+  zeroed = run_command("a b -o zeroed")
+  expect (zeroed.exit_code, zeroed.stdout) == (plain.exit_code, plain.stdout)
+  expect read_file("zeroed") == read_file("plain")
+  if plain.exit_code == 2 { return }
+
+  expect zeroed.stderr == zeros_warning("a") + plain.stderr.trim_prefix(zeros_warning("a"))
+  remove_file("plain")
+  remove_file("zeroed")
+}
+
+test "zeros at the end of a damaged archive change nothing" (
+  a: List<Piece>,
+  b: List<Piece>,
+  count: u16,
+) with scenarios {
+  texts = [a, b].map(pieces => monday + pieces.map(piece => piece.text).join(""))
+  with_archives("", texts[1], () => expect_same_with_zeros(texts[0], Int(count) + 1))
+}
+
+// A disk that leaves zeros keeps the file's size, so they may make a Content-Length fit.
+test "wherever an archive is cut, zeros after that change nothing" with scenarios {
+  body = ">From me\n{zeros(2)}\n"
+  whole = "{monday}Message-ID: <1>\nContent-Length: {body.size}\n\n{body}\n{tuesday}To: c\n\nhi\n\n"
+  with_archives("", each("", whole), () => {
+    for size in 0..whole.size { expect_same_with_zeros(whole[..size], whole.size - size) }
+  })
+}
+
+test "any number of zeros is left out" with scenarios {
+  archive = each("", "{monday}To: c\n\n{zeros(70_000)}hi\n\n")
+  count = (1 << each(10, 16, 17)) + each(-1, 0, 1)
+  with_archives("", "", () => expect_same_with_zeros(archive, count))
+}

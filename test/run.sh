@@ -34,3 +34,10 @@ expect_exit 2 pipe -o third.mbox
 grep -qF 'has to be a regular file' err
 expect_exit 2 elsewhere -o third.mbox
 [ ! -e third.mbox ]
+
+# Half a gigabyte of zeros isn't saved as mail. The file is sparse, so it takes no room.
+cp cut.mbox zeroed.mbox
+dd if=/dev/null of=zeroed.mbox bs=1000000 seek=500 2> /dev/null
+expect_exit 0 zeroed.mbox whole.mbox -o fourth.mbox
+grep -qxF 'reassemble: zeroed.mbox ends in zero bytes, which are left out' err
+cmp whole.mbox fourth.mbox
