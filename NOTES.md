@@ -15,8 +15,6 @@
   for two messages that share a Message-ID. Keep the old archives.
 - **Should more fields count as the archive's?** Gmail's X-Gmail-Labels and mutt's Lines don't. So
   two Takeouts of a message whose labels changed are disputed in the header, and the body is lost.
-- **Is a run of zero bytes at the end of a copy a cut?** A failing disk can leave one. It's taken for
-  the copy's own, so a whole copy is disputed there.
 - **When nothing shows whether a message is inside a cut one, should they be split?** They aren't,
   since a whole message may have another pasted into it. There's a warning, but the two are saved as
   one, which may be called complete. Splitting them would cut short the whole one instead.
@@ -47,6 +45,7 @@
 6. My archives are never changed, and the new one appears whole or not at all.
 7. A message that shows a cut or a dispute has a "missing:" line, and a complete one has none.
 8. A message that its Content-Length shows to be cut is never called complete.
+9. Zeros added to the end of an archive change neither the report, the exit code nor the new archive.
 
 ## Other rules
 - The archive's own fields are Status, X-Status, X-Keywords, X-UID, X-IMAPbase, Content-Length,

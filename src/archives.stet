@@ -12,6 +12,9 @@ import ./separators
 // No line of mail is longer than this (RFC 5322), so nor is a separator.
 const max_separator_bytes = 1000
 
+// How much is read at a time of the zero bytes that an archive ends in.
+const zero_chunk_bytes = 1 << 16
+
 pub data Archive { path: Path, name: Text }
 
 // Where a copy is stored, with its separator line. `number` counts its archive's messages from 1.
@@ -73,8 +76,13 @@ fn Listing.add_archive(edit self, archive: Archive, breaks: [Size]) {
   if file.stat().kind is not :file { fail Unusable.not_a_file(archive.name) }
 
   file.fail_if_changed(() => {
-    size = size_without_cut_separator(file)
-    if size < file.size() {
+    written = size_without_zeros(file)
+    if written < file.size() {
+      @warnings.push("{archive.name} ends in zero bytes, which are left out")
+    }
+
+    size = size_without_cut_separator(file, written)
+    if size < written {
       @warnings.push("{archive.name} is cut off in the From line of a message")
     }
 
@@ -204,10 +212,22 @@ fn length_may_fit(file: io.File, start: Size, end: Size) -> Bool {
   after.trim().is_empty() or after.trim_start().starts_with("From ")
 }
 
-// An archive may have been cut off in a separator line. The reader would take what's left of that
-// for the end of the message before it, so this returns where it starts.
-fn size_without_cut_separator(file: io.File) -> Size {
-  size = file.size()
+// A failed disk may leave zero bytes in place of an archive's end. This returns where they start.
+fn size_without_zeros(file: io.File) -> Size {
+  var size = file.size()
+  while size > 0 {
+    start = max(size - zero_chunk_bytes, 0)
+    chunk = file.read_exact(start, size - start) else fail file.error(:changed)
+    if chunk.find_last_where(byte => byte != 0) is some(last) { return start + last + 1 }
+    size = start
+  }
+
+  0
+}
+
+// An archive that stops at `size` may have been cut off in a separator line. The reader would take
+// what's left of that for the end of the message before it, so this returns where it starts.
+fn size_without_cut_separator(file: io.File, size: Size) -> Size {
   tail_size = min(size, max_separator_bytes)
   tail = file.read_exact(size - tail_size, tail_size) else fail file.error(:changed)
   line = tail.cut_last('\n').1 else tail
