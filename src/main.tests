@@ -1,9 +1,10 @@
 // These tests run the real main on a simulated machine.
+import file_details
 import extra/mbox
 import extra/mime
 import server/scenarios {
-  CommandResult, check_all_or_nothing, read_file, remove_file, run_command, start_command,
-  write_file,
+  CommandResult, check_all_or_nothing, main_host, read_file, remove_file, run_command,
+  start_command, write_file,
 }
 import ./model { Separator }
 
@@ -396,6 +397,19 @@ test "no file is replaced" with scenarios {
     expect_refusal("a -o b", "\"b\": it already exists")
     expect read_file("a") == "{monday}To: c\n\nhi"
     expect read_file("b") == "notes"
+  })
+}
+
+fn mode_of(path: Path) -> Int? {
+  main_host().run_function(() => file_details.metadata(path, follow: true)?.mode)
+}
+
+test "only its owner can read the new archive" with scenarios {
+  with_archives("{monday}To: c\n\nhi\n\n", "", () => {
+    umask = each(0, 0o022, 0o077)
+    main_host().edit_disk(disk => { disk.default_umask = umask })
+    expect run_command("a -o new").exit_code == 0
+    expect mode_of("new") == 0o600
   })
 }
 
