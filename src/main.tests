@@ -4,7 +4,7 @@ import extra/mbox
 import extra/mime
 import server/scenarios {
   CommandResult, check_all_or_nothing, main_host, read_file, remove_file, run_command,
-  start_command, write_file,
+  set_disk_fault, start_command, wait, write_file,
 }
 import ./model { Separator }
 
@@ -410,6 +410,30 @@ test "only its owner can read the new archive" with scenarios {
     main_host().edit_disk(disk => { disk.default_umask = umask })
     expect run_command("a -o new").exit_code == 0
     expect mode_of("new") == 0o600
+  })
+}
+
+// The run is held up as it lists b, and again as it fetches a's message to write it. A save takes
+// the mode of any file that has its name, so somebody may put one there for a while.
+test "every file that a run makes is private, even while it's being written" with scenarios {
+  is_name_taken = each(false, true)
+  with_archives("{monday}To: c\n\nhi\n\n", "", () => {
+    set_disk_fault(:stalled("b"))
+    process = start_command("a b -o new")
+    wait(1s)
+    if is_name_taken { write_file("new", "public") }
+    set_disk_fault(:stalled("a"), optional: is_name_taken)
+    wait(1s)
+
+    remove_file("new")
+    drafts =
+      main_host().edit_disk(disk => disk.files.keys()).filter(name => name is not ("a" | "b"))
+    for name in drafts { expect mode_of("./{name}") == 0o600 }
+    expect drafts.size == if is_name_taken { 0 } else { 1 }
+
+    set_disk_fault(:ok)
+    expect process.wait_for_exit(1m) == if is_name_taken { 2 } else { 0 }
+    expect mode_of("new") == if is_name_taken { none } else { 0o600 }
   })
 }
 

@@ -1,6 +1,7 @@
 #!/bin/sh
 # Tries the built program, $PROGRAM, on real files. It runs in an empty folder.
 set -eu
+umask 022
 
 # Runs the program, saves what it prints in the files out and err, and checks its exit code.
 expect_exit() {
@@ -17,6 +18,7 @@ printf '%s\nMessage-ID: <1>\n\nhel' "$from" > cut.mbox
 
 expect_exit 1 cut.mbox --out first.mbox
 grep -qF 'missing: the rest of part 1' out
+ls -l first.mbox | grep -q '^-rw-------'
 
 # A rebuilt archive can be one of the archives of a later run.
 mkdir elsewhere
