@@ -32,7 +32,6 @@
 - **May the program use the new archive's folder?** It may only write that one file, so it can't
   reserve the name. A file that appears there while the archive is being synced to disk is replaced.
   So two runs that start together with one name can both succeed, and only the later one's is kept.
-- **Should the new archive be private?** It has any new file's permissions, whatever the old ones had.
 
 ## Rules that must always hold
 1. No byte is made up: each byte of a rebuilt message is in some copy, at the same offset.
@@ -46,6 +45,7 @@
 7. A message that shows a cut or a dispute has a "missing:" line, and a complete one has none.
 8. A message that its Content-Length shows to be cut is never called complete.
 9. Zeros added to the end of an archive change neither the report, the exit code nor the new archive.
+10. Only I can read the new archive.
 
 ## Other rules
 - The archive's own fields are Status, X-Status, X-Keywords, X-UID, X-IMAPbase, Content-Length,
@@ -94,5 +94,5 @@
 - Parts are numbered as in IMAP, and an attached message is one part. A message whose parts nest
   more than 100 deep is incomplete.
 - If any archive can't be read, or doesn't begin as an mbox does, nothing is written.
-- The new archive's name has to be free when the run starts, and again after its last message is
-  written.
+- The new archive's name has to be free when the run starts, and again before its first message is
+  written and after its last.

@@ -1,6 +1,7 @@
 // reassemble ARCHIVE... --out FILE
 import cli
 import io
+import system
 import extra/mbox
 import ./archives { Archive, Entry }
 import ./rebuild { rebuild }
@@ -38,6 +39,7 @@ fn main() -> u8 {
     last reassemble returned report and printed == report.text().bytes
   }
 
+  system.private_file_modes()
   options = cli.read<Options>("reassemble") catch e { return cli.report(e) }
   report = reassemble(in_name_order(options.archives), options.out.path()) catch e {
     return io.report(2, "reassemble: {e}")
@@ -95,6 +97,7 @@ fn reassemble(sources: [Archive], out: Path) -> Report {
   refuse_to_replace(out)
   entries = archives.list_messages(sources)
   var report = Report()
+  refuse_to_replace(out)  // A save would take the mode of a file that has appeared there since.
   io.save_with(out, add => {
     report = write_messages(entries, add)
     refuse_to_replace(out)  // The work may have taken long enough for a file to appear there.
