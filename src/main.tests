@@ -354,6 +354,31 @@ test "zero bytes anywhere else are the copy's own" with scenarios {
   )
 }
 
+const hiding_problem = "  problem: it may be a cut message with another inside it\n"
+
+test "a message that may have another inside it is incomplete" with scenarios {
+  joined =
+    "Message-ID: <1@x>\n\nDear AnFrom a@x Mon Jan  6 09:00:00 2020\nMessage-ID: <2@x>\n\ntwo\n"
+  report = "<1@x>: incomplete, 83 bytes\n  a #1: contributed 83 of its 83 bytes\n{hiding_problem}"
+    + "\n1 message: 0 complete, 1 incomplete\n"
+  warning = "reassemble: a #1 may be a cut message with another inside it\n"
+  expected = CommandResult { exit_code: 1, stdout: report, stderr: warning }
+  expect_run(archive_of([joined]), "", expected, [joined])
+}
+
+test "that comes after its other problems, and before what they show to be missing" with scenarios {
+  joined = "Dear An{tuesday}Message-ID: <2>\n\ntwo"
+  (a, b, line) = each(
+    ("Content-Length: 900\n\n{joined}\n", "\n", "Content-Length says"),
+    ("\n{joined}", "\n", "in the middle of a line"),
+    ("\n{joined}\n", "\nDear Bob\n", `b #1 has "Bob\n"`),
+  )
+  with_archives("{monday}Message-ID: <1>\n{a}", "{monday}Message-ID: <1>\n{b}", () => {
+    expect run_command("a b -o new").stdout
+      .contains("{line}\n{hiding_problem}  missing: the rest of part 1 (text/plain)\n\n")
+  })
+}
+
 test "it exits with 0 if all is complete, and a sender can't control the terminal" with scenarios {
   report = "<\u{fffd}[2J>: complete, 20 bytes\n  a #1: contributed 20 of its 20 bytes\n\n"
   with_archives("{monday}Message-ID: <\u{1b}[2J>\n\n\n", "", () => {
