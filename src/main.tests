@@ -742,6 +742,28 @@ test "wherever a copy is cut, the message that's joined to it is saved whole" wi
   })
 }
 
+// No other copy has more of the cut message, though one may have as much, or less.
+test "wherever a copy is cut, the next message never vanishes into a complete one" with scenarios {
+  line_end = each("\n", "\r\n")
+  first = "To: c\nMessage-ID: <1>\nX-UID: 4\n\nhi\n> bye\n".replace("\n", line_end)
+  second = "{tuesday}Message-ID: <2>\n\ntwo\n\n".replace("\n", line_end)
+  lost = each(0, 1, 100)
+  with_archives("", "", () => {
+    for size in 0..first.trim_end().size {
+      if first[..size].ends_with("\n>") { continue }  // That makes the separator a quoted line.
+
+      write_file("a", "{monday}{first[..max(size - lost, 0)]}")
+      write_file("b", "{monday}{first[..size]}{second}")
+      result = run_command("a b -o new{size}")
+      if result.stdout.contains("  b #2: ") { continue }
+
+      paragraph = result.stdout.split_text("\n\n").first_where(one => one.contains("  b #1: "))
+      expect (paragraph else panic("it's reported")).contains(": incomplete, ")
+      expect result.exit_code == 1
+    }
+  })
+}
+
 // The copy is cut at each byte after its Message-ID. Then its archive ends the line and begins
 // another message, and is cut again. What's rebuilt from that archive alone mustn't do harm either.
 test "a copy that's cut twice, or rebuilt before, takes nothing from a whole one" with scenarios {
@@ -782,6 +804,7 @@ test "rebuilding in two runs gives the same archive as in one, whatever the date
 // The pieces that mean something to the mbox and MIME parsers.
 table Piece | text: Str {
   separator | monday
+  joined    | "hi{monday}Message-ID: <2>\n\n"
   bare_from | "From - "
   quote     | ">"
   line_feed | "\n"
@@ -813,6 +836,14 @@ test "damage after the first line never stops a run" (a: List<Piece>, b: List<Pi
         expect paragraphs[index].contains(": complete, {message.bytes.size.with_commas()} bytes\n")
         expect mime.parse(message.bytes, mime.Limits {}).1 == []
       }
+
+      // It says that there may be another inside just when one of its copies has that warning.
+      is_warned = paragraphs[index].lines()[1..].any(line => {
+        result.stderr.contains(": {line.cut(':').0.trim()} may be a cut message")
+      })
+
+      expect "{paragraphs[index]}\n".contains(hiding_problem) == is_warned
+      expect not (is_warned and paragraphs[index].contains(": complete, "))
     }
   })
 }
