@@ -15,9 +15,6 @@
   for two messages that share a Message-ID. Keep the old archives.
 - **Should more fields count as the archive's?** Gmail's X-Gmail-Labels and mutt's Lines don't. So
   two Takeouts of a message whose labels changed are disputed in the header, and the body is lost.
-- **When nothing shows whether a message is inside a cut one, should they be split?** They aren't,
-  since a whole message may have another pasted into it. There's a warning, but the two are saved as
-  one, which may be called complete. Splitting them would cut short the whole one instead.
 - **Should a whole copy outweigh what may be the start of the next From line?** It doesn't, as the
   longest copy has to be kept. So an archive that's cut in that line's first four letters adds them
   to the message before. So does one that's cut before the line's year, if the line was then ended.
@@ -43,7 +40,8 @@
 5. A message is called complete only when parsing it reports no problems.
 6. My archives are never changed, and the new one appears whole or not at all.
 7. A message that shows a cut or a dispute has a "missing:" line, and a complete one has none.
-8. A message that its Content-Length shows to be cut is never called complete.
+8. A message that its Content-Length shows to be cut, or that may hide another, is never called
+   complete.
 9. Zeros added to the end of an archive change neither the report, the exit code nor the new archive.
 10. Only I can read the new archive.
 
@@ -78,6 +76,8 @@
   another copy goes on differently there, or if a Message-ID follows it and the cut copy's closing
   boundary doesn't. Otherwise it stays in the body. If the copy has no parts and a Message-ID
   follows, there's a warning on standard error.
+- A message with any copy that gets that warning is incomplete, and the two stay joined. That's the
+  last of its problems, and alone it adds no "missing:" line.
 - A separator in mid-line only counts if it has a date, a Message-ID follows, and there's more than
   ">" before it. After a copy that's cut before its own Message-ID, it's enough that the next message
   agrees with another of its copies.

@@ -24,7 +24,13 @@ pub data Place { archive: Archive, number: Int, start: Size, size: Int }
 pub data Envelope { sender: Text, received_at: Moment? }
 
 // One message, and the places that have a copy of it. `envelope` is the earliest of theirs.
-pub data Entry { identity: Identity, envelope: Envelope, places: List<Place> }
+// `may_hide_another` means that one of them may be cut, with another message inside it.
+pub data Entry {
+  identity: Identity,
+  envelope: Envelope,
+  places: List<Place>,
+  may_hide_another: Bool = false,
+}
 
 pub type Unusable = not_a_file(Text) | not_an_mbox(Text)
 
@@ -55,10 +61,10 @@ pub fn list_messages(archives: [Archive]) -> List<Entry> {
 // For each archive's name, where messages start that the mbox reader would pass over.
 type Breaks = Map<Text, List<Size>>
 
-// `suspects` are the copies that may hide other messages.
+// `suspects` are the copies that may hide other messages, with what each is a copy of.
 type Listing {
   entries: Map<Identity, Entry> = Map(),
-  suspects: List<Place> = [],
+  suspects: List<(Place, Identity)> = [],
   warnings: List<Text> = [],
 }
 
@@ -93,13 +99,16 @@ fn Listing.add_archive(edit self, archive: Archive, breaks: [Size]) {
 }
 
 fn Listing.add(edit self, take place: Place, take stored: mbox.Message) {
-  if separators.may_hide_messages(stored.bytes) { @suspects.push(place) }
-  if place.number == 1 and is_folder_data(stored) { return }
+  is_suspect = separators.may_hide_messages(stored.bytes)
+  is_mail = not (place.number == 1 and is_folder_data(stored))
 
   // The start of 1970 is what an mbox writer puts when it has no date, as this program's does.
   received_at = if stored.received_at == Moment.epoch() { none } else { stored.received_at }
   envelope = Envelope { sender: stored.sender, received_at }
   identity = Identity.of(Fragment.of(stored).bytes)
+  if is_suspect { @suspects.push((place, identity)) }
+  if not is_mail { return }
+
   edit entry = @entries.get_or_insert(identity, Entry { identity, envelope, places: [] })
   if envelope.sort_key() < entry.envelope.sort_key() { entry.envelope = envelope }
   entry.places.push(place)
@@ -108,7 +117,7 @@ fn Listing.add(edit self, take place: Place, take stored: mbox.Message) {
 // Returns whether there were any.
 fn Listing.add_hidden_messages(edit self, edit breaks: Breaks) -> Bool {
   var has_found = false
-  for place in @suspects {
+  for (place, suspect) in @suspects {
     hidden = separators.find_hidden(read_stored(place), identity => {
       entry = @entries.get(identity) else return []
       entry.places.map(other => read_copy(other, identity))
@@ -121,6 +130,9 @@ fn Listing.add_hidden_messages(edit self, edit breaks: Breaks) -> Bool {
 
     if hidden.may_be_more {
       @warnings.push("{place.name()} may be a cut message with another inside it")
+
+      // A folder's own data has no entry.
+      if edit @entries.get(suspect) is some(entry) { entry.may_hide_another = true }
     }
   }
 

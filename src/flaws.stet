@@ -10,7 +10,7 @@ pub const parse_limits = mime.Limits {
 }
 
 // A reason not to call a message complete.
-pub type Flaw = disputed | cut(Cut) | malformed(mime.RecoverableError)
+pub type Flaw = disputed | cut(Cut) | malformed(mime.RecoverableError) | may_hide_another
 
 // The signs of a cut that the parser doesn't report.
 pub table Cut | description: Str {
@@ -22,13 +22,14 @@ pub table Cut | description: Str {
   in_body     | "its body is shorter than its Content-Length says"
 }
 
-// Whether the flaw means that something is missing, and not just that the message is badly written.
+// Whether the flaw means that something is missing, and not just that the message is badly written
+// or in doubt.
 pub fn Flaw.is_loss(self) -> Bool {
   match self {
     :disputed | :cut(_) => true
     :malformed(:missing_final_boundary | :boundary_not_found | :partial_message) => true
     :malformed(:too_deep | :header_too_long | :too_many_parts) => false
-    :malformed(:stray_line | :early_final_boundary) => false
+    :malformed(:stray_line | :early_final_boundary) | :may_hide_another => false
   }
 }
 
@@ -50,7 +51,7 @@ pub spec fn falls_short_of(lengths: [Length], message: mime.Part) -> Bool {
     }
 }
 
-// Returns nothing if the message is complete.
+// Returns nothing if the message is complete, as far as its bytes and lengths can show.
 pub fn find_flaws(bytes: [u8], is_disputed: Bool, lengths: [Length] = []) -> List<Flaw> {
   claim if result.is_empty() { mime.parse(bytes, parse_limits).1.is_empty() }
 

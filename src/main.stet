@@ -136,7 +136,7 @@ fn write_messages(entries: [Entry], add: fn([u8]) fails io.Error) -> Report {
 
 // Whether the copies of each message that has been read so far make a complete one.
 spec fn is_all_complete() -> Bool {
-  every archives.read_copies(_) returned fragments { is_complete(rebuild(fragments)) }
+  every archives.read_copies(entry) returned fragments { is_complete(entry, rebuild(fragments)) }
 }
 
 fn refuse_to_replace(out: Path) {

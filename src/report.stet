@@ -18,18 +18,25 @@ pub type Report {
 
 pub fn Report.new() -> Report { Report {} }
 
-pub spec fn is_complete(rebuilt: Rebuilt) -> Bool { flaws_of(rebuilt).is_empty() }
+pub spec fn is_complete(entry: Entry, rebuilt: Rebuilt) -> Bool {
+  not entry.may_hide_another
+    and find_flaws(rebuilt.bytes, rebuilt.is_disputed, rebuilt.lengths).is_empty()
+}
 
-fn flaws_of(rebuilt: Rebuilt) -> List<Flaw> {
-  find_flaws(rebuilt.bytes, rebuilt.is_disputed, rebuilt.lengths)
+fn flaws_of(entry: Entry, rebuilt: Rebuilt) -> List<Flaw> {
+  claim result.is_empty() == is_complete(entry, rebuilt)
+
+  var flaws = find_flaws(rebuilt.bytes, rebuilt.is_disputed, rebuilt.lengths)
+  if entry.may_hide_another { flaws.push(:may_hide_another) }
+  flaws
 }
 
 // `rebuilt` has to have a copy for each of the entry's places, in the same order.
 pub fn Report.add(edit self, entry: Entry, rebuilt: Rebuilt) {
   proved require rebuilt.copies.size == entry.places.size
-  claim @complete == old @complete + if is_complete(rebuilt) { 1 } else { 0 }
-  claim @incomplete == old @incomplete + if is_complete(rebuilt) { 0 } else { 1 }
-  claim @lines == old @lines + paragraph(entry, rebuilt, flaws_of(rebuilt))
+  claim @complete == old @complete + if is_complete(entry, rebuilt) { 1 } else { 0 }
+  claim @incomplete == old @incomplete + if is_complete(entry, rebuilt) { 0 } else { 1 }
+  claim @lines == old @lines + paragraph(entry, rebuilt, flaws_of(entry, rebuilt))
 
   // Nobody is left to wonder what a message lacks.
   spec problems = mime.parse(rebuilt.bytes, parse_limits).1
@@ -37,7 +44,7 @@ pub fn Report.add(edit self, entry: Entry, rebuilt: Rebuilt) {
     @lines[@lines.size - 2].starts_with("  missing: ")
   }
 
-  flaws = flaws_of(rebuilt)
+  flaws = flaws_of(entry, rebuilt)
   if flaws.is_empty() { @complete += 1 } else { @incomplete += 1 }
   @lines.append(paragraph(entry, rebuilt, flaws))
 }
@@ -121,6 +128,7 @@ fn flaw_lines(places: [Place], rebuilt: Rebuilt, flaws: [Flaw]) -> List<Text> {
       :disputed => lines.append(dispute_lines(places, rebuilt))
       :cut(cut) => if not rebuilt.is_disputed { lines.push("  problem: {cut.description}") }
       :malformed(problem) => lines.push("  problem: {problem}")
+      :may_hide_another => lines.push("  problem: it may be a cut message with another inside it")
     }
   }
 
