@@ -379,6 +379,28 @@ test "that comes after its other problems, and before what they show to be missi
   })
 }
 
+test "messages whose IDs differ only in parentheses aren't merged" with scenarios {
+  messages: List<Text> = [
+    "Message-ID: <a(1)@b>\n\none\n",
+    "Message-ID: <a(2)@b>\n\ntwo\n",
+    "Message-ID: <c@b> (ours)\n\nsix\n",
+  ]
+  report = """
+    <a(1)@b>: complete, 26 bytes
+      a #1: contributed 26 of its 26 bytes
+
+    <a(2)@b>: complete, 26 bytes
+      a #2: contributed 26 of its 26 bytes
+
+    <c@b>: complete, 30 bytes
+      a #3: contributed 30 of its 30 bytes
+
+    3 messages: 3 complete, 0 incomplete
+
+    """
+  expect_run(archive_of(messages), "", CommandResult { stdout: report }, messages)
+}
+
 test "it exits with 0 if all is complete, and a sender can't control the terminal" with scenarios {
   report = "<\u{fffd}[2J>: complete, 20 bytes\n  a #1: contributed 20 of its 20 bytes\n\n"
   with_archives("{monday}Message-ID: <\u{1b}[2J>\n\n\n", "", () => {
