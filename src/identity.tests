@@ -37,3 +37,38 @@ test "copies with no ID match only if they're the same" {
   expect Identity.of("To: c\n\nhi\n") == Identity.of("To: c\n\nhi\n")
   expect Identity.of("To: c\n\nhi\n") != Identity.of("To: c\n\nh")
 }
+
+// The bytes that mean something in a header, one that doesn't, and one that isn't UTF-8.
+table Symbol | byte: u8 {
+  letter     | 'a'
+  open       | '('
+  close      | ')'
+  bracket    | '<'
+  backslash  | '\\'
+  quote      | '"'
+  at         | '@'
+  latin      | 200
+}
+
+// What may come outside the brackets.
+table Aside | text: Str {
+  nothing   | ""
+  comment   | "(ours) "
+  old_id    | "(was <c@d>)"
+  nested    | "(x (y) <c@d>)"
+  escaped   | `(x \) <c@d>)`
+  empty_id  | "< >"
+}
+
+test "an ID is all that's between its brackets, apart from whitespace" (
+  first: Symbol,
+  rest: List<Symbol>,
+  before: Aside,
+  after: Aside,
+) {
+  inside = ([first] + rest).map(symbol => symbol.byte)
+  space = each("", " ", "\t", "\r\n ")
+  spaced = inside.flat_map(byte => concat([[byte], space]))
+  header = concat(["Message-ID: {before.text}<{space}", spaced, ">{after.text}{each("", "\n\n")}"])
+  expect Identity.of(header) == :message_id(concat(["<", inside, ">"]))
+}
