@@ -81,7 +81,8 @@
 - A separator in mid-line only counts if it has a date, a Message-ID follows, and there's more than
   ">" before it. After a copy that's cut before its own Message-ID, it's enough that the next message
   agrees with another of its copies.
-- Message-IDs are compared exactly, apart from whitespace and comments. The first one counts.
+- All that's between a Message-ID's "<" and the next ">" counts, apart from whitespace, and shows in
+  the report. Comments outside them don't count. If there are several IDs, the first one counts.
 - A copy with no Message-ID, or with one that's cut off, is a message of its own. It's merged only
   with copies that are the same as it.
 - There's no vote: one copy that differs is a dispute, however many others agree.

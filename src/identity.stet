@@ -21,11 +21,7 @@ fn message_id(bytes: [u8]) -> List<u8>? {
   headers = mime.Headers.parse(bytes)
   field = try headers.fields().first_where(one => one.name.equals_no_case_ascii("Message-ID"))
   value = field.unfolded_value()
-
-  // The parser turns all bytes that aren't UTF-8 into one character, which would merge two IDs.
-  if value.utf8() is not none and mime.parse_message_ids(value).first() is some(id) {
-    return copy "<{id}>".bytes
-  }
+  if bracketed_id(value) is some(id) { return id }
 
   // Any other value is taken as it's written, unless it says nothing or may have been cut off.
   if value.trim_chars(empty_id_bytes).is_empty() or headers.raw.ends_with(field.raw) { return none }
@@ -33,3 +29,27 @@ fn message_id(bytes: [u8]) -> List<u8>? {
 }
 
 const empty_id_bytes = ascii_set("<> \t")
+
+// Returns the first ID that's in brackets and outside any comment, without its whitespace.
+// `mime.parse_message_ids` would merge different IDs, as it drops what looks like a comment inside
+// the brackets too, and turns all bytes that aren't UTF-8 into one character.
+fn bracketed_id(value: [u8]) -> List<u8>? {
+  var at = 0, comment_depth = 0
+  while at < value.size {
+    match value[at] {
+      '(' => comment_depth += 1
+      ')' if comment_depth > 0 => comment_depth -= 1
+      '\\' if comment_depth > 0 => at += 1
+      '<' if comment_depth == 0 => {
+        end = at + try value[at..].find('>')
+        id = value[at..=end].filter(byte => byte is not (' ' | '\t' | '\r' | '\n'))
+        if id != "<>".bytes { return id }
+      }
+      else => {}
+    }
+
+    at += 1
+  }
+
+  none
+}
