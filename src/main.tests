@@ -401,6 +401,31 @@ test "messages whose IDs differ only in parentheses aren't merged" with scenario
   expect_run(archive_of(messages), "", CommandResult { stdout: report }, messages)
 }
 
+test "a finished last line of F is the copy's own, though a quoted one gives way" with scenarios {
+  report = """
+    <1@x>: incomplete, 26 bytes
+      a #1: contributed 26 of its 28 bytes
+      b #1: contributed 26 of its 28 bytes
+      disputed at offset 26, after "ssage-ID: <1@x>\\n\\nGrade:\\n":
+        a #1 has "F\\n"
+        b #1 has "A\\n"
+      missing: the rest of part 1 (text/plain)
+
+    <2@x>: complete, 33 bytes
+      a #2: contributed 25 of its 25 bytes
+      b #2: contributed 33 of its 33 bytes, 8 found in no other copy
+
+    2 messages: 1 complete, 1 incomplete
+
+    """
+  expect_run(
+    archive_of(["Message-ID: <1@x>\n\nGrade:\nF\n", "Message-ID: <2@x>\n\nHello\n>Fro\n"]),
+    archive_of(["Message-ID: <1@x>\n\nGrade:\nA\n", "Message-ID: <2@x>\n\nHello\n>From me\n"]),
+    CommandResult { exit_code: 1, stdout: report },
+    ["Message-ID: <1@x>\n\nGrade:\n", "Message-ID: <2@x>\n\nHello\n>From me\n"],
+  )
+}
+
 test "it exits with 0 if all is complete, and a sender can't control the terminal" with scenarios {
   report = "<\u{fffd}[2J>: complete, 20 bytes\n  a #1: contributed 20 of its 20 bytes\n\n"
   with_archives("{monday}Message-ID: <\u{1b}[2J>\n\n\n", "", () => {
