@@ -18,6 +18,14 @@ pub type Fragment {
   // However that rule changes, a layer is only a few bytes, apart from a From line's quotes.
   claim @bytes[@likely_size..].trim_start_chars(">").size <= "X-Mozilla-Status2".size
 
+  // A finished line that starts with F is only in doubt after an empty line, as a separator would
+  // be.
+  claim every at in @sure_size..@bytes.size {
+    if starts_line(@bytes, at) and @bytes[at] == 'F' and @bytes[at..].has('\n') {
+      follows_empty_line(@bytes, at)
+    }
+  }
+
 // A line of the archive's own may be cut and then ended, and so may the next separator line.
 const max_layers = 4
 
@@ -43,6 +51,13 @@ spec fn archive_may_have_written(bytes: [u8], start: Int) -> Bool {
   "\nFrom".bytes.starts_with(ending)
     or "\r\nFrom".bytes.starts_with(ending)
     or starts_archive_line(ending, is_in_header)
+}
+
+spec fn starts_line(bytes: [u8], at: Int) -> Bool { at == 0 or bytes.get(at - 1) == '\n' }
+
+spec fn follows_empty_line(bytes: [u8], at: Int) -> Bool {
+  at >= 1
+    and (starts_line(bytes, at - 1) or (bytes.get(at - 2) == '\r' and starts_line(bytes, at - 2)))
 }
 
 // Whether it's the start of an empty line, of a quoted "From " or of one of the archive's fields.

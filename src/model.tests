@@ -93,6 +93,11 @@ fn Held.sure_size(self) -> Int {
     rest.text = before
     is_separator = layer == "\r" or layer.contains("\nF")
     if before.ends_with("\n") and not is_separator { break }
+
+    // A finished line can only start a From line after an empty one, unless it's quoted.
+    line = last_line(before)
+    follows_empty_line = is_empty_line(last_line(before.trim_suffix(line)))
+    if line is "F" | "Fr" | "Fro" | "From" and not follows_empty_line { break }
   }
 
   rest.text.size

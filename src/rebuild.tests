@@ -33,3 +33,31 @@ test "copies that differ only in their archives' fields agree" {
   copies: List<Text> = ["To: a\nStatus: RO\n\nh", "X-UID: 7\nTo: a\n\nhi\n", "To: a\nX-Mozil"]
   expect rebuilt(copies) == ("To: a\n\nhi\n", false)
 }
+
+// Last lines that look more or less like something of an archive's.
+const last_lines: List<Text> = [
+  "F", "Fr", "Fro", "From", "Frog", "f", "A", "Status", "X-", " ", "> F",
+]
+
+test "copies that differ in a finished line of text are disputed, whatever their archives added" {
+  line_end = each("\n", "\r\n")
+  start = "To: a\n\nGrade:\n".replace("\n", line_end)
+  added = each("\n", "\n\nFr", "\n\nFrom\n").replace("\n", line_end)
+  for first in last_lines {
+    for second in last_lines {
+      if first.starts_with(second) or second.starts_with(first) { continue }
+
+      shared = first.bytes.common_prefix(second).utf8_lossy()
+      expect rebuilt(["{start}{first}{added}", "{start}{second}{line_end}"])
+        == ("{start}{shared}", true)
+    }
+  }
+}
+
+test "the start of a From line gives way if it's unfinished, quoted or after an empty line" {
+  line_end = each("\n", "\r\n")
+  word = each("F", "Fr", "Fro", "From")
+  whole = "To: a\n\nGrade:\nA\n".replace("\n", line_end)
+  cut = "To: a\n\nGrade:\n{each(word, ">{word}\n", "\n{word}\n")}".replace("\n", line_end)
+  expect rebuilt([cut, whole]) == (whole, false)
+}
