@@ -65,6 +65,8 @@
   four letters of the next From line, those bytes give way to other copies as a last line ending
   does, even if the line has been ended since. If no copy contradicts them they're kept, and the
   message is incomplete unless that line was ended.
+- But a finished last line of F, Fr, Fro or From is the copy's own, unless an empty line comes before
+  it, as the one that ends the header may. With ">" in front, it still gives way.
 - Two copies that differ only in their last line endings, such as LF and CR LF, are disputed there.
 - An archive's unfinished last line that starts with "From " is taken for a separator. It's left
   out, with a warning on standard error, even if it was really the last line of an unquoted body.

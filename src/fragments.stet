@@ -21,9 +21,7 @@ pub type Fragment {
   // A finished line that starts with F is only in doubt after an empty line, as a separator would
   // be.
   claim every at in @sure_size..@bytes.size {
-    if starts_line(@bytes, at) and @bytes[at] == 'F' and @bytes[at..].has('\n') {
-      follows_empty_line(@bytes, at)
-    }
+    not (starts_lone_f_line(@bytes, at) and @bytes[at..].has('\n'))
   }
 
 // A line of the archive's own may be cut and then ended, and so may the next separator line.
@@ -53,12 +51,14 @@ spec fn archive_may_have_written(bytes: [u8], start: Int) -> Bool {
     or starts_archive_line(ending, is_in_header)
 }
 
-spec fn starts_line(bytes: [u8], at: Int) -> Bool { at == 0 or bytes.get(at - 1) == '\n' }
-
-spec fn follows_empty_line(bytes: [u8], at: Int) -> Bool {
-  at >= 1
-    and (starts_line(bytes, at - 1) or (bytes.get(at - 2) == '\r' and starts_line(bytes, at - 2)))
+// Whether a line starts there with F, and no empty line comes before it.
+spec fn starts_lone_f_line(bytes: [u8], at: Int) -> Bool {
+  follows_empty_line =
+    starts_line(bytes, at - 1) or (bytes.get(at - 2) == '\r' and starts_line(bytes, at - 2))
+  bytes.get(at) == 'F' and starts_line(bytes, at) and not follows_empty_line
 }
+
+spec fn starts_line(bytes: [u8], at: Int) -> Bool { at == 0 or bytes.get(at - 1) == '\n' }
 
 // Whether it's the start of an empty line, of a quoted "From " or of one of the archive's fields.
 spec fn starts_archive_line(line: [u8], is_in_header: Bool) -> Bool {
@@ -107,13 +107,17 @@ fn without_archive_fields(take stored: mbox.Message) -> List<u8> {
 fn size_without_layers(bytes: [u8], layers: Int) -> Size {
   decreases layers
   claim result <= bytes.size - last_layer(bytes).size and has_layers_from(bytes, result, layers)
+  claim every at in result..bytes.size {
+    if starts_lone_f_line(bytes, at) { at == bytes.size - last_layer(bytes).size }
+  }
 
   layer = last_layer(bytes)
   before = bytes[..bytes.size - layer.size]
 
   // A cut may be hidden by a line ending, and that in turn by the empty line before a separator.
+  // But a finished line that begins as a separator does, with no empty line first, is just text.
   may_follow_cut = if layer.ends_with("\n") {
-    not before.ends_with("\n")
+    not before.ends_with("\n") and not last_layer(before).starts_with("F")
   } else {
     layer.starts_with("\n") or layer.starts_with("\r")
   }
@@ -123,6 +127,9 @@ fn size_without_layers(bytes: [u8], layers: Int) -> Size {
 
 fn last_layer(bytes: [u8]) -> [u8] {
   claim result.size <= bytes.size and archive_may_have_written(bytes, bytes.size - result.size)
+  claim every at in bytes.size - result.size..bytes.size {
+    if starts_lone_f_line(bytes, at) { at == bytes.size - result.size and not result.has('\n') }
+  }
 
   // An mbox ends each message's last line, even one that was cut off.
   if bytes.ends_with("\r\n") { return bytes.last_items(2) }
