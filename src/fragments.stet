@@ -15,7 +15,9 @@ pub type Fragment {
   claim archive_may_have_written(@bytes, @likely_size)
   claim has_layers_from(@bytes, @sure_size, max_layers)
 
-  // However that rule changes, a layer is only a few bytes, apart from a From line's quotes.
+  // However those rules change, only a few bytes are ever in doubt, apart from a From line's
+  // quotes.
+  claim @bytes[@sure_size..].trim_start_chars(">").size <= "X-Mozilla-Status2\r\n\r\nFrom\r\n".size
   claim @bytes[@likely_size..].trim_start_chars(">").size <= "X-Mozilla-Status2".size
 
   // A finished line that starts with F is only in doubt after an empty line, as a separator would
@@ -111,6 +113,8 @@ fn size_without_layers(bytes: [u8], layers: Int) -> Size {
     if starts_lone_f_line(bytes, at) { at == bytes.size - last_layer(bytes).size }
   }
 
+  claim bytes[result..].trim_start_chars(">").size <= longest_ending(layers, bytes.ends_with("\n"))
+
   layer = last_layer(bytes)
   before = bytes[..bytes.size - layer.size]
 
@@ -123,6 +127,18 @@ fn size_without_layers(bytes: [u8], layers: Int) -> Size {
   }
 
   if may_follow_cut and layers > 1 { size_without_layers(before, layers - 1) } else { before.size }
+}
+
+// Line endings and unfinished lines come in turn, and only the innermost can be a field's name.
+spec fn longest_ending(layers: Int, is_ended: Bool) -> Int {
+  decreases layers
+
+  inner = if layers > 1 { longest_ending(layers - 1, not is_ended) } else { 0 }
+  if is_ended {
+    inner + "\r\n".size
+  } else {
+    max(inner + "\r\nFrom".size, "X-Mozilla-Status2".size)
+  }
 }
 
 fn last_layer(bytes: [u8]) -> [u8] {

@@ -48,3 +48,8 @@ test "a quoted line is no longer in doubt once the reader has recognized it" {
   stored = each("To: a\n\nFrom ", "To: a\n\nhi\n>From ")
   expect marked(stored) == "{stored}|"
 }
+
+test "the longest doubtful ending is a field's name and a From line, each cut and then ended" {
+  ending = "X-Mozilla-Status2\r\n\r\nFrom\r\n"
+  expect marked("To: a\r\n{ending}") == "To: a\r\n|{ending}"
+}
