@@ -48,6 +48,15 @@ pub fn rebuild(fragments: [Fragment]) -> Rebuilt {
     every fragment in fragments { fragment.bytes.size <= result.bytes.size }
   }
 
+  // The message is judged by its copies' lengths, and by no others.
+  claim every fragment in fragments {
+    every length in fragment.lengths { result.lengths.has(length) }
+  }
+
+  claim every length in result.lengths {
+    any fragment in fragments { fragment.lengths.has(length) }
+  }
+
   sure = stitch(fragments.map(fragment => fragment.sure_bytes()))
   likely = stitch(fragments.map(fragment => likely_bytes_given(fragment, sure.bytes)))
   copies = fragments.map(fragment => compared_bytes(fragment, sure.bytes, likely.bytes))
