@@ -17,9 +17,10 @@ pub fn read(stored: [u8]) -> Readings? {
   var messages = mbox.parse(stored) catch mbox.FormatError(_) { return none }
   if messages.size != 1 { return none }
 
-  lengths = find_lengths(stored)
+  // Most copies have no length, and this is quicker than parsing their headers to find that out.
+  lengths = if has_header_line(stored, "Content-Length") { find_lengths(stored) } else { [] }
   var readings: List<Fragment> = [Fragment.of(messages.remove(0), lengths)]
-  if has_length_field(stored) and stored.contains(">From ") {
+  if has_header_line(stored, "Content-Length:") and stored.contains(">From ") {
     for keeps_quoting in [true, false] {
       if read_as(stored, keeps_quoting, lengths) is some(other) { readings.push_unique(other) }
     }
@@ -98,10 +99,10 @@ fn fullness(fragment: Fragment) -> (Int, Bool, [u8]) {
 // A size that's the same however a copy is read.
 fn size_without_quotes(bytes: [u8]) -> Int { bytes.count(byte => byte != '>') }
 
-fn has_length_field(stored: [u8]) -> Bool {
+fn has_header_line(stored: [u8], start: Str) -> Bool {
   for line in stored.split('\n') {
     if line.is_empty() or line == "\r".bytes { return false }
-    if line.starts_with_no_case_ascii("Content-Length:") { return true }
+    if line.starts_with_no_case_ascii(start) { return true }
   }
 
   false
