@@ -4,31 +4,6 @@
 - **Does a Content-Length fit if it counts the empty line after its copy?** It does, as it does for
   the mbox reader, since a whole body may end in that line. So a cut of a byte or two can still be
   called complete, if the line endings that its archive then added make up the length exactly.
-- **Which bytes belong to a copy, and which to its archive?** An mbox adds a line ending to a
-  message that stops in mid-line, and mail programs add fields such as Status. Compared as stored,
-  nearly every cut copy would be disputed at its last byte, and nearly every read message in its
-  header. So the archive's own fields are removed first, and a copy's last line ending gives way
-  where another copy has something else. The rules below are about what's left.
-- **Should copies with different headers be joined by their bodies?** They aren't. Offsets count
-  from the start of the message, so a copy with one more Received line is disputed there, and the
-  rebuilt message ends there, even if that leaves it empty. The same goes for LF against CR LF, and
-  for two messages that share a Message-ID. Keep the old archives.
-- **Should more fields count as the archive's?** Gmail's X-Gmail-Labels and mutt's Lines don't. So
-  two Takeouts of a message whose labels changed are disputed in the header, and the body is lost.
-- **Should a whole copy outweigh what may be the start of the next From line?** It doesn't, as the
-  longest copy has to be kept. So an archive that's cut in that line's first four letters adds them
-  to the message before. So does one that's cut before the line's year, if the line was then ended.
-- **Whose is the ">" of a ">From " line, in a copy with a Content-Length field?** Mutt and Dovecot
-  write that field and don't quote, but other programs quote and keep a sender's field. The body is
-  taken as it's stored if the length fits, and is unquoted if not. A cut can change which it is, so
-  where that ends in a dispute, such a copy is read the other way if that gets further. A copy
-  that's cut and has no fuller one to go by may still gain or lose a ">" on those lines.
-- **Is a clean parse enough to be complete?** The spec only says that it's needed. A message with
-  no parts nearly always parses, so any other sign of a cut also makes it incomplete. If it shows
-  none, it's called complete, though it may have been cut at what now looks like the end of a line.
-- **May the program use the new archive's folder?** It may only write that one file, so it can't
-  reserve the name. A file that appears there while the archive is being synced to disk is replaced.
-  So two runs that start together with one name can both succeed, and only the later one's is kept.
 
 ## Rules that must always hold
 1. No byte is made up: each byte of a rebuilt message is in some copy, at the same offset.
@@ -46,9 +21,22 @@
 10. Only I can read the new archive.
 
 ## Other rules
+- A copy is compared without what its archive added. The archive's own fields are removed first, and
+  the copy's last line ending gives way where another copy has something else. The rules above are
+  about what's left.
 - The archive's own fields are Status, X-Status, X-Keywords, X-UID, X-IMAPbase, Content-Length,
   X-Mozilla-Status, X-Mozilla-Status2 and X-Mozilla-Keys. So the new archive has no read flags or
   keywords, and sizes and offsets don't count those fields, the From line or the quoting of ">From ".
+  No other field is the archive's, not even Gmail's X-Gmail-Labels or mutt's Lines.
+- Copies with different headers or line endings are disputed, and aren't joined by their bodies. So
+  are two messages that share a Message-ID. Offsets count from the start of the message, so it ends
+  at the first difference, even if that leaves it empty.
+- In a copy with a Content-Length field, the ">" of a ">From " line is the message's if the length
+  fits, and the archive's if not. A cut can change which it is, so where that ends in a dispute, the
+  copy is read the other way if that gets further. A cut copy with no fuller one to go by may still
+  gain or lose a ">" on those lines.
+- A clean parse isn't enough to be complete: any other sign of a cut makes a message incomplete. One
+  that shows none is complete, though it may have been cut at what now looks like the end of a line.
 - A message with no parts that would be complete is incomplete if the smallest Content-Length among
   its copies is more than the rebuilt body's size, unless some copy's length fits as it's stored.
   Its saved bytes don't change. Only digits are a number, and any other value is ignored.
@@ -61,12 +49,15 @@
   line may keep them, and be disputed with a whole one that doesn't.
 - The first message of a Dovecot or Alpine folder, which holds its own data, is left out. It's known
   by an X-IMAP field and "FOLDER INTERNAL DATA" in its subject.
-- Where an archive is cut in what may be one of those fields' names, a quoted ">From ", or the first
+- Where an archive is cut in what may be one of its own fields' names, a quoted ">From ", or the first
   four letters of the next From line, those bytes give way to other copies as a last line ending
   does, even if the line has been ended since. If no copy contradicts them they're kept, and the
   message is incomplete unless that line was ended.
 - But a finished last line of F, Fr, Fro or From is the copy's own, unless an empty line comes before
   it, as the one that ends the header may. With ">" in front, it still gives way.
+- A whole copy doesn't outweigh what may be the start of the next From line, as the longest copy is
+  kept. So an archive that's cut in that line's first four letters adds them to the message before.
+  So does one that's cut before the line's year, if the line was then ended.
 - Two copies that differ only in their last line endings, such as LF and CR LF, are disputed there.
 - An archive's unfinished last line that starts with "From " is taken for a separator. It's left
   out, with a warning on standard error, even if it was really the last line of an unquoted body.
@@ -99,3 +90,6 @@
 - If any archive can't be read, or doesn't begin as an mbox does, nothing is written.
 - The new archive's name has to be free when the run starts, and again before its first message is
   written and after its last.
+- The program may write only that one file, and has no access to its folder, so it can't reserve the
+  name. A file that appears there while the archive is being synced to disk is replaced. So two runs
+  that start together with one name can both succeed, and only the later one's archive is kept.
