@@ -1,14 +1,17 @@
 # Notes
 
 ## Open questions about the spec
-- **Does a Content-Length fit if it counts the empty line after its copy?** It does, as it does for
-  the mbox reader, since a whole body may end in that line. So a cut of a byte or two can still be
-  called complete, if the line endings that its archive then added make up the length exactly.
+- **If all copies but one are set aside, does its line say "found in no other copy"?** It does, since
+  the message has other copies, and none of them has those bytes.
+- **Is a copy cut off in its header, if the header's end is in doubt?** What looks like a body of F,
+  Fr, Fro or From may be the next From line, and a stray line may be part of the header. Such a copy
+  is set aside only if another copy's header goes on from where its own seems to end.
 
 ## Rules that must always hold
 1. No byte is made up: each byte of a rebuilt message is in some copy, at the same offset.
 2. Nothing is guessed: every copy that covers an offset has the same byte there, so a rebuilt
-   message ends at the first disputed byte.
+   message ends at the first disputed byte. For a joined message, this covers the seven fields that
+   have to match, and the body by its own offsets.
 3. Nothing is thrown away without a dispute: when the copies agree wherever they overlap, the
    rebuilt message is at least as long as the longest.
 4. The order in which the archives are listed makes no difference.
@@ -19,6 +22,10 @@
    complete.
 9. Zeros added to the end of an archive change neither the report, the exit code nor the new archive.
 10. Only I can read the new archive.
+11. With `--by-body`, each saved message is the start of one real copy, less what its archive added,
+    and begins with all that's saved without it.
+12. Every copy that covers a saved byte of the body has that byte, line endings and doubtful endings
+    aside.
 
 ## Other rules
 - A copy is compared without what its archive added. The archive's own fields are removed first, and
@@ -28,9 +35,9 @@
   X-Mozilla-Status, X-Mozilla-Status2 and X-Mozilla-Keys. So the new archive has no read flags or
   keywords, and sizes and offsets don't count those fields, the From line or the quoting of ">From ".
   No other field is the archive's, not even Gmail's X-Gmail-Labels or mutt's Lines.
-- Copies with different headers or line endings are disputed, and aren't joined by their bodies. So
-  are two messages that share a Message-ID. Offsets count from the start of the message, so it ends
-  at the first difference, even if that leaves it empty.
+- Without `--by-body`, copies with different headers or line endings are disputed. So are two
+  messages that share a Message-ID. Offsets count from the start of the message, so it ends at the
+  first difference, even if that leaves it empty.
 - In a copy with a Content-Length field, the ">" of a ">From " line is the message's if the length
   fits, and the archive's if not. A cut can change which it is, so where that ends in a dispute, the
   copy is read the other way if that gets further. A cut copy with no fuller one to go by may still
@@ -40,7 +47,9 @@
 - A message with no parts that would be complete is incomplete if the smallest Content-Length among
   its copies is more than the rebuilt body's size, unless some copy's length fits as it's stored.
   Its saved bytes don't change. Only digits are a number, and any other value is ignored.
-- A length fits if it ends where its own copy does, so one that spans hidden messages doesn't.
+- A length fits if it ends where its own copy does, so one that spans hidden messages doesn't. One
+  that counts the empty line after its copy fits too. So a cut of a byte or two can still be called
+  complete, if the line endings that its archive then added make up the length exactly.
 - If a copy stops at its Content-Length field, that may have lost digits. It can still show a cut,
   but it doesn't count as the smallest, or as fitting, against another copy's.
 - If a message starts with an earlier mailbox's From line, every ">" before that is the archives'.
@@ -58,7 +67,8 @@
 - A whole copy doesn't outweigh what may be the start of the next From line, as the longest copy is
   kept. So an archive that's cut in that line's first four letters adds them to the message before.
   So does one that's cut before the line's year, if the line was then ended.
-- Two copies that differ only in their last line endings, such as LF and CR LF, are disputed there.
+- Without `--by-body`, two copies that differ only in their last line endings, such as LF and CR LF,
+  are disputed there.
 - An archive's unfinished last line that starts with "From " is taken for a separator. It's left
   out, with a warning on standard error, even if it was really the last line of an unquoted body.
 - A From line with just a name and no date, such as "From root", isn't a separator.
@@ -93,3 +103,23 @@
 - The program may write only that one file, and has no access to its folder, so it can't reserve the
   name. A file that appears there while the archive is being synced to disk is replaced. So two runs
   that start together with one name can both succeed, and only the later one's archive is kept.
+- With `--by-body`, a disputed message gets a second try, which leaves out any copy that's cut off in
+  its header. If all are, the first try stands, and the report says nothing of the second.
+- The other copies must match in From, To, Cc, Date, Subject, Content-Type and
+  Content-Transfer-Encoding, and "not lined up" names the first of those that differs. The names'
+  case, the order of different fields and all whitespace, even between words, don't count. A field
+  that only some have is a difference, even if it's empty, and so is the order of a repeated one.
+- Bodies are lined up with CR LF counted as LF. Doubtful endings and ">From " lines are read as in the
+  first try. A CR that a copy is cut after gives way too, even to another copy's doubtful ending, and
+  even if the line has been ended since. If no copy contradicts it, it's kept.
+- The lead is the copy with the longest body, so counted, even past a dispute. Ties go to the larger
+  copy, then to the one whose bytes sort first, then to the first in the report. It's saved up to the
+  body's first disputed byte, with its own header and line endings.
+- The first try stands, report and all, unless the second saves all of its bytes and more.
+- Every copy's Content-Length counts for a joined message, even if the copy is set aside. It's measured
+  against the rebuilt body with that copy's line endings. Past the copy's end, those are the lead's if
+  its last sure one is the same as the lead's there, and otherwise they're all like that one.
+- A joined message's heading gives the saved size. Its copies' lines and its dispute count bodies
+  alone, with CR LF as LF.
+- A "not kept" line names a copy's fields whose name and value the lead lacks, compared as the seven
+  are. Each name comes once, in that copy's order and spelling. The archive's own fields are left out.
