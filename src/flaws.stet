@@ -83,9 +83,9 @@ pub fn find_flaws(bytes: [u8], is_disputed: Bool, lengths: [Length] = []) -> Lis
   flaws
 }
 
-// Whether the empty line that ends the part's header is there.
-pub fn has_whole_header(part: mime.Part) -> Bool {
-  raw = part.headers.raw
+// Whether the empty line that ends the header is there.
+pub fn is_whole_header(headers: mime.Headers) -> Bool {
+  raw = headers.raw
   raw.ends_with("\n\n") or raw.ends_with("\n\r\n") or raw == "\n".bytes or raw == "\r\n".bytes
 }
 
@@ -95,7 +95,7 @@ pub fn ends_in_header(bytes: [u8], message: mime.Part) -> Bool {
 
   // A header that a stray line ends too soon is malformed, but it isn't cut if more lines follow.
   rest = message.body.cut('\n').1 else []
-  not has_whole_header(message) and (rest.is_empty() or rest == "\r".bytes)
+  not is_whole_header(message.headers) and (rest.is_empty() or rest == "\r".bytes)
 }
 
 fn find_cut(bytes: [u8], message: mime.Part) -> Cut? {

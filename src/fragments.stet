@@ -70,7 +70,7 @@ spec fn starts_archive_line(line: [u8], is_in_header: Bool) -> Bool {
 }
 
 // The fields that `mbox.Message.take_flags` removes.
-const archive_fields: List<Text> = [
+pub const archive_fields: List<Text> = [
   "Status", "X-Status", "X-Keywords", "X-UID", "X-IMAPbase", "Content-Length", "X-Mozilla-Status",
   "X-Mozilla-Status2", "X-Mozilla-Keys",
 ]

@@ -1,6 +1,6 @@
 // Finds a message's parts by their offsets, to say which ones a rebuilt message lacks.
 import extra/mime
-import ./flaws { Flaw, ends_in_header, has_whole_header, parse_limits }
+import ./flaws { Flaw, ends_in_header, is_whole_header, parse_limits }
 import ./rebuild { Rebuilt }
 
 // A part with no parts of its own. It's numbered as in IMAP, so [2, 1] is the first part of the
@@ -112,7 +112,10 @@ fn add_leaves(edit leaves: List<Leaf>, multipart: mime.Part, number: [Int]) {
 }
 
 fn Label.of(part: mime.Part, take number: List<Int>) -> Label {
-  if not has_whole_header(part) { return Label { number, content_type: none, file_name: none } }
+  if not is_whole_header(part.headers) {
+    return Label { number, content_type: none, file_name: none }
+  }
+
   Label { number, content_type: part.headers.content_type(), file_name: part.headers.file_name() }
 }
 
