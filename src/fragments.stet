@@ -1,30 +1,18 @@
 // Tells a copy of a message apart from what its archive added to it.
 import extra/mbox
 import ./lengths { Length }
+import ./line_ends { with_lf }
 
-// One archive's copy of a message. The first `sure_size` bytes are surely the message's own. The
-// few after them are its doubtful ending, which the archive may have added. An archive can write
-// more after a cut, so that ending may have several layers. `likely_size` leaves out just the last.
-// `lengths` are what its Content-Length fields said.
+// One archive's copy of a message, or that copy's body. The first `sure_size` bytes are surely the
+// message's own. The few after them are its doubtful ending, which the archive may have added. An
+// archive can write more after a cut, so that ending may have several layers. `likely_size` leaves
+// out just the last. `lengths` are what its Content-Length fields said.
 pub type Fragment {
   pub readonly bytes: List<u8>,
   pub readonly sure_size: Size,
   pub readonly likely_size: Size,
   pub readonly lengths: List<Length>,
 } where sure_size <= likely_size <= bytes.size
-  claim archive_may_have_written(@bytes, @likely_size)
-  claim has_layers_from(@bytes, @sure_size, max_layers)
-
-  // However those rules change, only a few bytes are ever in doubt, apart from a From line's
-  // quotes.
-  claim @bytes[@sure_size..].trim_start_chars(">").size <= "X-Mozilla-Status2\r\n\r\nFrom\r\n".size
-  claim @bytes[@likely_size..].trim_start_chars(">").size <= "X-Mozilla-Status2".size
-
-  // A finished line that starts with F is only in doubt after an empty line, as a separator would
-  // be.
-  claim every at in @sure_size..@bytes.size {
-    not (starts_lone_f_line(@bytes, at) and @bytes[at..].has('\n'))
-  }
 
 // A line of the archive's own may be cut and then ended, and so may the next separator line.
 const max_layers = 4
@@ -77,6 +65,20 @@ pub const archive_fields: List<Text> = [
 
 pub fn Fragment.of(take stored: mbox.Message, lengths: [Length] = []) -> Fragment {
   claim result.bytes == without_archive_fields(old stored)
+  claim archive_may_have_written(result.bytes, result.likely_size)
+  claim has_layers_from(result.bytes, result.sure_size, max_layers)
+
+  // However those rules change, only a few bytes are ever in doubt, apart from a From line's
+  // quotes.
+  claim result.bytes[result.sure_size..].trim_start_chars(">").size
+    <= "X-Mozilla-Status2\r\n\r\nFrom\r\n".size
+  claim result.bytes[result.likely_size..].trim_start_chars(">").size <= "X-Mozilla-Status2".size
+
+  // A finished line that starts with F is only in doubt after an empty line, as a separator would
+  // be.
+  claim every at in result.sure_size..result.bytes.size {
+    not (starts_lone_f_line(result.bytes, at) and result.bytes[at..].has('\n'))
+  }
 
   bytes = without_archive_fields(stored)
   sure_size = size_without_layers(bytes, max_layers)
@@ -86,6 +88,29 @@ pub fn Fragment.of(take stored: mbox.Message, lengths: [Length] = []) -> Fragmen
 
 pub fn Fragment.sure_bytes(self) -> [u8] { @bytes[..@sure_size] }
 pub fn Fragment.likely_bytes(self) -> [u8] { @bytes[..@likely_size] }
+
+// Where the bytes that are sure end, if a last CR may have been cut from its LF.
+pub fn Fragment.sure_size_without_cr(self) -> Size {
+  if @sure_bytes().ends_with("\r") { @sure_size - 1 } else { @sure_size }
+}
+
+// Returns what comes after `start`, with each CR LF as LF. The same bytes are in doubt, and so is a
+// CR just before them. Such a lone CR is never likely.
+pub fn Fragment.body(self, start: Size) -> Fragment {
+  bytes = with_lf(@bytes[start..])
+  sure_size = bytes.size - with_lf(@bytes[max(start, @sure_size_without_cr())..]).size
+  likely_size = bytes.size - with_lf(@bytes[max(start, @likely_size)..]).size
+  cr_at = sure_size + bytes[sure_size..].find_or_end('\r')
+  Fragment { bytes, sure_size, likely_size: min(likely_size, cr_at), lengths: @lengths }
+}
+
+// Where a body may have been cut between CR and LF.
+pub fn Fragment.find_cut_cr(self) -> Size? { @sure_size + try @bytes[@sure_size..].find('\r') }
+
+pub fn Fragment.before_cut_cr(self) -> Fragment {
+  end = @find_cut_cr() else return self
+  Fragment { ..self, bytes: @bytes[..end], likely_size: min(@likely_size, end) }
+}
 
 fn without_archive_fields(take stored: mbox.Message) -> List<u8> {
   // A message may start with an earlier mailbox's From line. Any quote there would hide its header.

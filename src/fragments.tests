@@ -53,3 +53,26 @@ test "the longest doubtful ending is a field's name and a From line, each cut an
   ending = "X-Mozilla-Status2\r\n\r\nFrom\r\n"
   expect marked("To: a\r\n{ending}") == "To: a\r\n|{ending}"
 }
+
+// Shows the copy's body with a bar where its sure bytes end, and another where its likely ones do.
+fn marked_body(header: Str, stored: Str) -> Text {
+  body = Fragment.of(mbox.Message { bytes: concat([header, stored]) }).body(header.size)
+  text = body.bytes.utf8_lossy()
+  "{text[..body.sure_size]}|{text[body.sure_size..body.likely_size]}|{text[body.likely_size..]}"
+}
+
+test "a body has the same doubtful ending with either line ending" {
+  line_end = each("\n", "\r\n")
+  marked =
+    each("a\nb||\n", "a\nb||", "a\n|>Fro|\n", "a|\n|\nFr", "||Fr", "||", "Stat||", "a\nF||\n")
+  stored = marked.replace("|", "").replace("\n", line_end)
+  expect marked_body("To: a{line_end}{line_end}", stored) == marked
+}
+
+test "a CR that a body is cut after is in doubt, even once the line is ended" {
+  expect marked_body("To: a\r\n\r\n", "a\r") == "a||\r"
+  expect marked_body("To: a\r\n\r\n", "a\r\r\n") == "a||\r\n"
+  expect marked_body("To: a\r\n\r\n", "a\r\n\r") == "a|\n|\r"
+  expect marked_body("To: a\r\n\r\n", "a\r\n\r\r\n") == "a|\n|\r\n"
+  expect marked_body("To: a\r\n\r\n", "a\rb\r\n") == "a\rb||\n"
+}
