@@ -59,7 +59,7 @@ spec fn usual_readings_agree(copies: [Readings]) -> Bool {
 
 // Returns the bytes that the readings should follow, or nothing if the usual ones do best. Readings
 // that all agree also agree with the fullest copy's, so only that copy's need to be tried.
-fn find_guide(copies: [Readings]) -> List<u8> {
+pub fn find_guide(copies: [Readings]) -> List<u8> {
   claim if usual_readings_agree(copies) { result.is_empty() }
 
   if copies.all(readings => readings.size == 1) { return [] }
@@ -83,7 +83,7 @@ fn disputed_after(copies: [Readings], guide: [u8]) -> Int? {
 }
 
 // Returns the position of the first reading that follows the guide furthest.
-fn closest(readings: [Fragment], guide: [u8]) -> Size {
+pub fn closest(readings: [Fragment], guide: [u8]) -> Size {
   require readings.size > 0
 
   readings.find_max_by(reading => reading.sure_bytes().common_prefix(guide).size) else 0

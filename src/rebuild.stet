@@ -5,8 +5,24 @@ import ./stitch { agree, differ_at, stitch, stitch_ignores_order }
 
 // `copies` has the bytes of each fragment that were compared, in the fragments' order.
 // `is_disputed` means that they differ on the byte that would come after `bytes`.
-// `lengths` has every fragment's.
-pub data Rebuilt { bytes: List<u8>, is_disputed: Bool, copies: List<[u8]>, lengths: List<Length> }
+// `lengths` has every fragment's. In a joined message, `copies` has just the bodies, with CR LF as
+// LF.
+pub data Rebuilt {
+  bytes: List<u8>,
+  is_disputed: Bool,
+  copies: List<[u8]>,
+  lengths: List<Length>,
+  second_try: SecondTry? = none,
+}
+
+// `differs_in` names the field that kept the copies from being joined.
+pub type SecondTry = differs_in(Text) | joined(Join)
+
+// `body` is the rebuilt one, with CR LF as LF. `lead` is the position of the copy that's saved.
+pub data Join { body: List<u8>, lead: Size, roles: List<Role> }
+
+// What became of a copy in a join. `not_kept` names its fields that the lead lacks.
+pub type Role = set_aside | lined_up(not_kept: List<Text>)
 
 pub fn rebuild(fragments: [Fragment]) -> Rebuilt {
   // No byte is made up: one copy holds them all.
