@@ -45,9 +45,10 @@ pub spec fn stops_short(bytes: [u8], is_disputed: Bool, problems: [mime.Recovera
 // Whether it has no parts, and a body that's shorter than a length, with no sure one to excuse it.
 pub spec fn falls_short_of(lengths: [Length], message: mime.Part) -> Bool {
   not message.is_multipart
-    and (any length in lengths { length.size > message.body.size })
+    and (any length in lengths { length.size > message.body.size + length.extra_bytes })
     and every length in lengths {
-      length.may_be_cut or (length.size > message.body.size and not length.fits)
+      length.may_be_cut
+        or (length.size > message.body.size + length.extra_bytes and not length.fits)
     }
 }
 

@@ -1,7 +1,8 @@
 // Gives a disputed message a second try, by lining up its copies' bodies.
 import ./fragments { Fragment }
 import ./headers { Header, first_difference, without_cut }
-import ./line_ends { stored_start }
+import ./lengths { Length }
+import ./line_ends { last_is_crlf, stored_start }
 import ./readings { Readings }
 import ./rebuild { Join, Rebuilt, Role, rebuild }
 
@@ -24,7 +25,7 @@ pub fn Lineup.of(take copies: List<Readings>) -> Lineup {
 
   var options = List<Readings>()
   for at, found in copies {
-    options.push(found.map(reading => body_of(reading, headers[at])))
+    options.push(found.map(reading => reading.body(body_start(reading, headers[at]))))
   }
 
   guide = readings.find_guide(options)
@@ -44,8 +45,8 @@ fn take_chosen(take copies: List<Readings>, chosen: [Size]) -> List<Fragment> {
   fragments
 }
 
-fn body_of(fragment: Fragment, header: Header?) -> Fragment {
-  fragment.body(header?.raw.size else fragment.bytes.size)
+fn body_start(fragment: Fragment, header: Header?) -> Size {
+  header?.raw.size else fragment.bytes.size
 }
 
 // A CR that a copy was cut after gives way to anything, even to another copy's doubtful ending.
@@ -84,16 +85,56 @@ fn Lineup.join(self) -> Rebuilt? {
   })
 
   header = try @headers[lead]
-  body = stored_start(@fragments[lead].bytes[header.raw.size..], lined.bytes.size)
+  body = stored_start(@stored_body(lead), lined.bytes.size)
   roles = @headers.map(other => {
     if other is some(own) { Role.lined_up(own.lacking_in(header)) } else { Role.set_aside }
   })
+
+  var lengths = List<Length>()
+  for at, fragment in @fragments {
+    if fragment.lengths.is_empty() { continue }
+
+    extra_bytes = @size_with_own_endings(at, lined, header, body) - body.size
+    lengths.append(fragment.lengths.map(length => Length { ..length, extra_bytes }))
+  }
 
   Rebuilt {
     bytes: @fragments[lead].bytes[..header.raw.size + body.size],
     is_disputed: lined.is_disputed,
     copies: take lined.copies,
-    lengths: take lined.lengths,
+    lengths,
     second_try: :joined(Join { body: take lined.bytes, lead, roles }),
   }
+}
+
+fn Lineup.stored_body(self, at: Size) -> [u8] {
+  @fragments[at].bytes[body_start(@fragments[at], @headers[at])..]
+}
+
+// The size of the rebuilt body with the line endings of a copy that has a length. `header` and
+// `saved` are the lead's header and what's saved of its body.
+fn Lineup.size_with_own_endings(
+  self,
+  at: Size,
+  lined: Rebuilt,
+  header: Header,
+  saved: [u8],
+) -> Int {
+  fragment = @fragments[at]
+  covered = stored_start(@stored_body(at), min(lined.copies[at].size, lined.bytes.size))
+
+  // A doubtful line ending may be the archive's, so it doesn't show how the copy went on.
+  sure_size = min(@bodies[at].sure_size, lined.bytes.size)
+  sure = stored_start(covered, sure_size)
+  is_crlf = last_is_crlf(sure)
+    else last_is_crlf(fragment.sure_bytes().first_items(body_start(fragment, @headers[at])))
+    else fragment.lengths[0].is_crlf
+
+  // Going by the lead then allows for any other endings in a part that this copy lacks.
+  if saved.starts_with(covered) and is_crlf == (last_is_crlf(sure) else last_is_crlf(header.raw)) {
+    return saved.size
+  }
+
+  rest = lined.bytes[sure_size..]
+  sure.size + rest.size + if is_crlf { rest.count(byte => byte == '\n') } else { 0 }
 }

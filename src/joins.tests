@@ -1,11 +1,17 @@
+import ./flaws { find_flaws }
+
 const separator = "From ann@example.com Mon Jan  6 09:00:00 2020\n"
 
 // `lead` is none if the first try stands.
 data Tried { text: Text, is_disputed: Bool = false, lead: Size? }
 
 // Each copy is the last thing in its archive.
+fn read_all(stored: [Text]) -> List<Readings> {
+  stored.map(one => readings.read("{separator}{one}") else panic("it's one message"))
+}
+
 fn tried(stored: [Text]) -> Tried {
-  copies = stored.map(one => readings.read("{separator}{one}") else panic("it's one message"))
+  copies = read_all(stored)
   fragments = readings.choose(copies)
   lineup = Lineup.of(copies)
   rebuilt = lineup.improve(rebuild(fragments))
@@ -78,4 +84,47 @@ test "wherever a copy is cut, it takes nothing from a whole one, however they qu
     expect tried(["{whole}{stored[0]}", cut[..size]])
       == Tried { text: whole + "\n{body}".replace("\n", whole_end), lead: 0 }
   }
+}
+
+// Whether the joined message is shorter than its lengths say.
+fn falls_short(stored: [Text]) -> Bool {
+  lineup = Lineup.of(read_all(stored))
+  joined = lineup.join() else panic("one copy has a whole header")
+  find_flaws(joined.bytes, joined.is_disputed, joined.lengths).has(:cut(:in_body))
+}
+
+test "a length is measured with its own copy's line endings, wherever that's cut" {
+  lead_end = each("\n", "\r\n")
+  line_end = each("\n", "\r\n")
+  lost = each(0, 1)
+  body = "one\n\ntwo\nsix\n"
+  lead = "Received: by another\n\n{body}\n".replace("\n", lead_end)
+  start = "Content-Length: {body.replace("\n", line_end).size + lost}{line_end}"
+  rest = "B: 2\n\none\n\ntwo\n".replace("\n", line_end)
+  added = each("", "\n\n", "\r\n\r\n")
+  for size in 1..=rest.size {
+    cut = "{start}{rest[..size]}"
+    ending = if cut.ends_with("\n") { added[added.size / 2..] } else { added[..] }
+    expect falls_short([lead, "{cut}{ending}"]) == (lost > 0)
+  }
+}
+
+test "a copy with the lead's line endings is measured against what's saved, even if they're mixed" {
+  lead = "A: 1\n\none\ntwo\r\nsix\n\n"
+  cut = each("B: 2\n", "B: 2\n\no", "B: 2\n\none\n", "B: 2\n\none\ntwo\r\ns")
+  expect not falls_short([lead, "Content-Length: 13\n{cut}"])
+  expect falls_short([lead, "Content-Length: 14\n{cut}"])
+}
+
+test "a copy that has other endings than a mixed lead is measured with its own" {
+  lead = "A: 1\n\none\r\ntwo\r\nsix\n\n"
+  cut = each("B: 2\n\none\n", "B: 2\n\none\ntw")
+  expect not falls_short([lead, "Content-Length: 12\n{cut}"])
+  expect falls_short([lead, "Content-Length: 13\n{cut}"])
+}
+
+test "one length that's met is enough, as in any other message" {
+  copies: List<Text> = ["Content-Length: 90\nA: 1\n\na\nb\nc\n\n", "Content-Length: 9\r\nB: 2\r\n"]
+  expect not falls_short(copies)
+  expect falls_short(copies.map(one => one.replace(": 9\r", ": 10\r")))
 }

@@ -3,7 +3,15 @@ import extra/mime
 
 // One such field. `fits` means that it ends where its copy does in the archive, before or after the
 // empty line there. `may_be_cut` means that the copy stops at it, so it may have lost digits.
-pub data Length { size: Size, fits: Bool = false, may_be_cut: Bool = false }
+// `is_crlf` is how its header's first line ends. `extra_bytes` is how much the rebuilt body would
+// grow if it had that copy's line endings, which only differ in a joined message.
+pub data Length {
+  size: Size,
+  fits: Bool = false,
+  may_be_cut: Bool = false,
+  is_crlf: Bool = false,
+  extra_bytes: Int = 0,
+}
 
 // `stored` is one message as its archive has it, with its separator line.
 pub fn find_lengths(stored: [u8]) -> List<Length> {
@@ -16,6 +24,7 @@ pub fn find_lengths(stored: [u8]) -> List<Length> {
   headers = mime.Headers.parse(message)
   body = message[headers.raw.size..]
   fields = headers.fields()
+  is_crlf = message.cut('\n').0.ends_with("\r")
   var lengths = List<Length>()
   for at, field in fields {
     if not field.name.equals_no_case_ascii("Content-Length") { continue }
@@ -25,7 +34,7 @@ pub fn find_lengths(stored: [u8]) -> List<Length> {
 
     // The first letters of the next separator line may follow a cut.
     may_be_cut = at == fields.size - 1 and "From".bytes.starts_with(body)
-    lengths.push(Length { size, fits, may_be_cut })
+    lengths.push(Length { size, fits, may_be_cut, is_crlf })
   }
 
   lengths
@@ -33,11 +42,11 @@ pub fn find_lengths(stored: [u8]) -> List<Length> {
 
 // `lengths` are those of all the message's copies, and `body_size` is the rebuilt body's.
 pub fn shows_cut(lengths: [Length], body_size: Size) -> Bool {
-  lengths.any(length => length.size > body_size)
+  lengths.any(length => length.size > body_size + length.extra_bytes)
     and not lengths.any(length => length.vouches_for(body_size))
 }
 
 // A length that has lost digits can still show a cut, but it can't show that there's none.
 fn Length.vouches_for(self, body_size: Size) -> Bool {
-  not @may_be_cut and (@fits or @size <= body_size)
+  not @may_be_cut and (@fits or @size <= body_size + @extra_bytes)
 }

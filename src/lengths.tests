@@ -7,7 +7,7 @@ test "a length fits if it ends at its copy's end, or at the empty line there" {
   expect lengths_in("Content-Length: {size}\n\n>From me\n\n")
     == [Length { size, fits: size is 9 | 10 }]
   expect lengths_in("Content-Length: {size}\r\n\r\nhello\r\n\r\n")
-    == [Length { size, fits: size is 7..=9 }]
+    == [Length { size, fits: size is 7..=9, is_crlf: true }]
 }
 
 test "only a number in the header is a length" {

@@ -12,3 +12,6 @@ pub fn stored_start(bytes: [u8], size: Size) -> [u8] {
 
   bytes[..end]
 }
+
+// Whether the last line ending is CR LF, or none if there isn't one.
+pub fn last_is_crlf(bytes: [u8]) -> Bool? { bytes[..try bytes.find_last('\n')].ends_with("\r") }
