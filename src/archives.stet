@@ -150,6 +150,18 @@ pub fn read_copies(entry: Entry) -> List<Fragment> {
     }
   }
 
+  readings.choose(read_readings(entry))
+}
+
+// Returns the ways to read each of those copies.
+pub fn read_readings(entry: Entry) -> List<Readings> {
+  claim if succeeds { result.size == entry.places.size }
+  claim if succeeds {
+    every at, place in entry.places {
+      any read_copy(source, _) returned found { source == place and found == result[at] }
+    }
+  }
+
   var copies = List<Readings>()
   for done, place in entry.places {
     invariant copies.size == done
@@ -160,7 +172,7 @@ pub fn read_copies(entry: Entry) -> List<Fragment> {
     copies.push(read_copy(place, entry.identity))
   }
 
-  readings.choose(copies)
+  copies
 }
 
 fn read_copy(place: Place, identity: Identity) -> Readings {

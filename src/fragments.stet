@@ -109,7 +109,8 @@ pub fn Fragment.find_cut_cr(self) -> Size? { @sure_size + try @bytes[@sure_size.
 
 pub fn Fragment.before_cut_cr(self) -> Fragment {
   end = @find_cut_cr() else return self
-  Fragment { ..self, bytes: @bytes[..end], likely_size: min(@likely_size, end) }
+  likely_size = min(@likely_size, end)
+  Fragment { bytes: @bytes[..end], sure_size: @sure_size, likely_size, lengths: @lengths }
 }
 
 fn without_archive_fields(take stored: mbox.Message) -> List<u8> {

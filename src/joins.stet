@@ -55,16 +55,18 @@ fn without_cut_crs(take bodies: List<Fragment>) -> List<Fragment> {
 
   shortened = bodies.map(body => body.before_cut_cr())
   agreed = rebuild(shortened).bytes
-  for edit body in bodies {
+  for at, edit body in bodies {
     cr_at = body.find_cut_cr() else continue
-    if agreed.get(cr_at) is some(byte) and byte != '\r' { body = body.before_cut_cr() }
+    if agreed.get(cr_at) is some(byte) and byte != '\r' { body = shortened[at] }
   }
 
   bodies
 }
 
-// Returns the joined message, or else the first try, which was made from the same copies.
+// Returns the joined message, or else the first try. With no copies, there's no second.
 pub fn Lineup.improve(self, take first: Rebuilt) -> Rebuilt {
+  if @fragments.is_empty() { return first }
+
   if first_difference(@headers) is some(name) {
     return Rebuilt { ..first, second_try: :differs_in(name) }
   }

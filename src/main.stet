@@ -1,16 +1,18 @@
-// reassemble ARCHIVE... --out FILE
+// reassemble ARCHIVE... --out FILE [--by-body]
 import cli
 import io
 import system
 import extra/mbox
 import ./archives { Archive, Entry }
-import ./rebuild { rebuild }
+import ./joins { Lineup }
+import ./rebuild { Rebuilt, rebuild }
 import ./report { Report, is_complete }
 
 // Rebuilds truncated messages from their copies in several mbox files.
 data Options {
   archives: Files,  // the mbox files to read
   out: cli.File,    // the mbox file to write, which must not exist yet
+  by_body: Bool,    // join a disputed message's copies by their bodies, if their main fields match
 }
 
 type Files = List<cli.File> where it.size > 0
@@ -26,7 +28,7 @@ claim before io.save_with(path, _, _) {
 
 fn main() -> u8 {
   // The exit code tells the truth about the report, and it's that report that's printed.
-  claim every reassemble(_, _) returned report {
+  claim every reassemble(_, _, _) returned report {
     result == 3 or result == if report.incomplete == 0 { 0 } else { 1 }
   }
 
@@ -41,7 +43,8 @@ fn main() -> u8 {
 
   system.private_file_modes()
   options = cli.read<Options>("reassemble") catch e { return cli.report(e) }
-  report = reassemble(in_name_order(options.archives), options.out.path()) catch e {
+  sources = in_name_order(options.archives)
+  report = reassemble(sources, options.out.path(), options.by_body) catch e {
     return io.report(2, "reassemble: {e}")
   }
 
@@ -70,7 +73,7 @@ fn in_name_order(files: [cli.File]) -> List<Archive> {
   sorted
 }
 
-fn reassemble(sources: [Archive], out: Path) -> Report {
+fn reassemble(sources: [Archive], out: Path, is_by_body: Bool) -> Report {
   // Each message is rebuilt from the copies that were read for it, and is reported as it's saved.
   claim before Report.add(_, entry, rebuilt) {
     last archives.read_copies(entry) returned fragments and rebuilt == rebuild(fragments)
@@ -99,14 +102,14 @@ fn reassemble(sources: [Archive], out: Path) -> Report {
   var report = Report()
   refuse_to_replace(out)  // A save would take the mode of a file that has appeared there since.
   io.save_with(out, add => {
-    report = write_messages(entries, add)
+    report = write_messages(entries, is_by_body, add)
     refuse_to_replace(out)  // The work may have taken long enough for a file to appear there.
   })
 
   report
 }
 
-fn write_messages(entries: [Entry], add: fn([u8]) fails io.Error) -> Report {
+fn write_messages(entries: [Entry], is_by_body: Bool, add: fn([u8]) fails io.Error) -> Report {
   // `reassemble` claims this too, and it's quicker to prove here.
   claim before Report.add(_, entry, rebuilt) {
     last archives.read_copies(entry) returned fragments and rebuilt == rebuild(fragments)
@@ -126,12 +129,19 @@ fn write_messages(entries: [Entry], add: fn([u8]) fails io.Error) -> Report {
     invariant (report.incomplete == 0) == is_all_complete()
 
     fragments = archives.read_copies(entry)
-    rebuilt = rebuild(fragments)
+    first = rebuild(fragments)
+    lineup = line_up(entry, is_by_body and first.is_disputed)
+    rebuilt = lineup.improve(first)
     report.add(entry, rebuilt)
     add(mbox_record(entry, take rebuilt.bytes))
   }
 
   report
+}
+
+// The first try keeps just one reading of each copy, so a second has to read them again.
+fn line_up(entry: Entry, is_wanted: Bool) -> Lineup {
+  Lineup.of(if is_wanted { archives.read_readings(entry) } else { [] })
 }
 
 // Whether the copies of each message that has been read so far make a complete one.

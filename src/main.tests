@@ -526,6 +526,241 @@ test "two runs that name the same new archive never mix their messages" with sce
   })
 }
 
+// ## Joining by body
+
+fn crlf(text: Str) -> Text { text.replace("\n", "\r\n") }
+
+// Runs the program on the named archives. `saved` has the messages that the new one should hold.
+fn expect_joined(files: [(Text, Text)], command: Str, code: u8, report: Str, saved: [Text]) {
+  with_archives("", "", () => {
+    for (name, archive) in files { write_file(name, archive) }
+    expect run_command(command) == CommandResult { exit_code: code, stdout: report }
+    messages = mbox.parse(read_file("new") else panic("it's saved"))
+    expect messages.map(message => message.bytes.utf8_lossy()) == saved
+  })
+}
+
+const from_gmail =
+  "X-Gmail-Labels: Inbox,Deeds 2020\nMessage-ID: <1@x>\nSubject: hi\n\n" + "Dear Ann\nso long\n"
+
+fn three_programs() -> List<(Text, Text)> {
+  from_server = "Received: by one\nReceived: by two\nMessage-ID: <1@x>\nSubject: hi\nStatus: RO\n"
+    + "Lines: 2\n\nDear An\n"
+  [
+    ("gmail", crlf(archive_of([from_gmail]))),
+    ("laptop", "{monday}Return-Path: <a@x>\nMessage-ID: <1@x>\nSubj"),
+    ("server", archive_of([from_server])),
+  ]
+}
+
+test "copies that different programs stored are joined by their bodies" with scenarios {
+  report = """
+    <1@x>: complete, 87 bytes
+      gmail #1: contributed 17 of its 17 body bytes, 10 found in no other copy
+      laptop #1: cut off in its header, and set aside
+      server #1: contributed 7 of its 7 body bytes
+      lined up by body, with the header and line endings of gmail #1
+      not kept from server #1: Received, Lines
+
+    1 message: 1 complete, 0 incomplete
+
+    """
+  command = "server laptop gmail --by-body --out new"
+  expect_joined(three_programs(), command, 0, report, [crlf(from_gmail)])
+}
+
+test "without the option, they're disputed in their first lines" with scenarios {
+  report = """
+    <1@x>: incomplete, 0 bytes
+      gmail #1: contributed 0 of its 87 bytes
+      laptop #1: contributed 0 of its 41 bytes
+      server #1: contributed 0 of its 82 bytes
+      disputed at offset 0, after "":
+        gmail #1 has "X-Gmail-Labels: Inbox,De"
+        laptop #1 has "Return-Path: <a@x>\\nMessa"
+        server #1 has "Received: by one\\nReceive"
+      missing: the rest of the header
+      missing: part 1 (text/plain)
+
+    1 message: 0 complete, 1 incomplete
+
+    """
+  expect_joined(three_programs(), "server laptop gmail --out new", 1, report, [""])
+}
+
+const with_pdf =
+  "Message-ID: <2@x>\nContent-Type: multipart/mixed; boundary=b\n\n--b\n\nhello\n--b\n"
+    + "Content-Type: application/pdf; name=a.pdf\nContent-Transfer-Encoding: base64\n\n"
+    + "QUJDREVG\nR0hJSktM\n--b--\n"
+
+test "a copy that's cut between CR and LF is joined, and an undisputed one is left alone"
+    with scenarios {
+  report = """
+    <0@x>: complete, 32 bytes
+      gmail #1: contributed 32 of its 32 bytes
+
+    <2@x>: complete, 177 bytes
+      gmail #2: contributed 100 of its 100 body bytes
+      server #1: contributed 116 of its 116 body bytes, 16 found in no other copy
+      lined up by body, with the header and line endings of server #1
+      not kept from gmail #2: X-GM-THRID, X-Gmail-Labels
+
+    2 messages: 2 complete, 0 incomplete
+
+    """
+  alone = "Message-ID: <0@x>\n\nonly here\n"
+  cut = "X-GM-THRID: 7\nX-Gmail-Labels: Inbox\n{with_pdf.cut_text("\nR0hJ").0}"
+  expect_joined(
+    [
+      ("gmail", crlf("{monday}{alone}\n{tuesday}{cut}") + "\r"),
+      ("server", "{tuesday}{with_pdf}\n"),
+    ],
+    "--by-body gmail server -o new",
+    0,
+    report,
+    [crlf(alone), with_pdf],
+  )
+}
+
+// Runs the program with the option on the archives a and b.
+fn expect_by_body(a: Str, b: Str, code: u8, report: Str, saved: [Text]) {
+  expect_joined([("a", a), ("b", b)], "a b --by-body --out new", code, report, saved)
+}
+
+test "a joined message ends at its body's first disputed byte" with scenarios {
+  report = """
+    <2@x>: incomplete, 72 bytes
+      a #1: contributed 6 of its 116 body bytes
+      b #1: contributed 6 of its 107 body bytes
+      lined up by body, with the header and line endings of a #1
+      not kept from b #1: Received
+      disputed at body offset 6, after "--b\\n\\nh":
+        a #1 has "ullo\\n--b\\nContent-Type: a"
+        b #1 has "ello\\n--b\\nContent-Type: a"
+      problem: a message ends before its closing boundary, so its last part may be truncated
+      missing: the rest of part 1 (text/plain)
+      missing: part 2 (application/pdf, a.pdf)
+
+    1 message: 0 complete, 1 incomplete
+
+    """
+  a = crlf(archive_of([with_pdf.replace("hello", "hullo")]))
+  b = archive_of(["Received: by one\n{with_pdf.cut_text("ktM").0}\n"])
+  expect_by_body(a, b, 1, report, [crlf(with_pdf.cut_text("ello").0) + "\n"])
+}
+
+test "the first try stands if a key field differs, or if the second saves no more" with scenarios {
+  report = """
+    <1@x>: incomplete, 28 bytes
+      a #1: contributed 28 of its 45 bytes
+      b #1: contributed 28 of its 42 bytes
+      not lined up: the copies differ in To
+      disputed at offset 28, after "age-ID: <1@x>\\nSubject: h":
+        a #1 has "i\\nTo: ann@x\\n\\nYes\\n"
+        b #1 has "o\\n\\nYes\\nand no\\n"
+      missing: the rest of the header
+      missing: part 1 (text/plain)
+
+    <2@x>: incomplete, 27 bytes
+      a #2: contributed 27 of its 31 bytes
+      b #2: contributed 27 of its 31 bytes
+      disputed at offset 27, after "sage-ID: <2@x>\\n\\nMeet at ":
+        a #2 has "one\\n"
+        b #2 has "two\\n"
+      missing: the rest of part 1 (text/plain)
+
+    2 messages: 0 complete, 2 incomplete
+
+    """
+  first = "Message-ID: <1@x>\nSubject: h"
+  second = "Message-ID: <2@x>\n\nMeet at "
+  a = archive_of(["{first}i\nTo: ann@x\n\nYes\n", "{second}one\n"])
+  b = archive_of(["{first}o\n\nYes\nand no\n", "{second}two\n"])
+  expect_by_body(a, b, 1, report, ["{first}\n", "{second}\n"])
+}
+
+test "of two equal bodies, the lead is the larger copy or the one that sorts first" with scenarios {
+  report = """
+    <1@x>: complete, 78 bytes
+      a #1: contributed 9 of its 9 body bytes
+      b #1: contributed 9 of its 9 body bytes
+      lined up by body, with the header and line endings of b #1
+      not kept from a #1: X-Spam
+
+    <2@x>: complete, 31 bytes
+      a #2: contributed 3 of its 3 body bytes
+      b #2: contributed 3 of its 3 body bytes
+      lined up by body, with the header and line endings of b #2
+      not kept from a #2: X-Box
+
+    2 messages: 2 complete, 0 incomplete
+
+    """
+  others: List<Text> = [
+    "Message-ID: <1@x>\nTo: ann@x\nSubject: the deed\nX-Spam: no\n\nDear Ann\n",
+    "Message-ID: <2@x>\nX-Box: 2\n\nhi\n",
+  ]
+  leads: List<Text> = [
+    "SUBJECT: the\n deed\nMessage-ID: <1@x>\nto: ann@x\nLines: 1\nX-Spam: yes\n\nDear Ann\n",
+    "Message-ID: <2@x>\nX-Box: 1\n\nhi\n",
+  ]
+  expect_by_body(archive_of(others), archive_of(leads), 0, report, leads)
+}
+
+test "a joined message is judged by each copy's length, with that copy's endings" with scenarios {
+  report = """
+    <1@x>: complete, 36 bytes
+      a #1: contributed 9 of its 9 body bytes
+      b #1: contributed 17 of its 17 body bytes, 8 found in no other copy
+      lined up by body, with the header and line endings of b #1
+
+    <2@x>: incomplete, 33 bytes
+      a #2: contributed 8 of its 8 body bytes, 6 found in no other copy
+      b #2: contributed 2 of its 2 body bytes
+      lined up by body, with the header and line endings of a #2
+      problem: its body is shorter than its Content-Length says
+      missing: the rest of part 1 (text/plain)
+
+    2 messages: 1 complete, 1 incomplete
+
+    """
+  first = "Message-ID: <1@x>\n\nDear Ann\nso long\n"
+  second = "Message-ID: <2@x>\n\na\nb\nc\nd\n"
+  a = crlf(archive_of(["Message-ID: <1@x>\nContent-Length: 19\n\nDear Ann\n", second]))
+  b = archive_of([first, "Message-ID: <2@x>\nContent-Length: 10\n\na\n"])
+  expect_by_body(a, b, 1, report, [first, crlf(second)])
+}
+
+test "a joined message that's cut says what it lacks" with scenarios {
+  report = """
+    <2@x>: incomplete, 167 bytes
+      a #1: contributed 8 of its 8 body bytes
+      b #1: contributed 96 of its 96 body bytes, 88 found in no other copy
+      lined up by body, with the header and line endings of b #1
+      not kept from a #1: X-Gmail-Labels
+      problem: it ends in the middle of a line
+      problem: a message ends before its closing boundary, so its last part may be truncated
+      missing: the rest of part 2 (application/pdf, a.pdf)
+      missing: a closing boundary, and any other parts before it
+
+    1 message: 0 complete, 1 incomplete
+
+    """
+  labels = "X-Gmail-Labels: Inbox,Deeds 2020,Important,Opened\n"
+  a = archive_of(["{labels}{with_pdf.cut_text("lo\n").0}\n"])
+  lead = crlf(with_pdf.cut_text("REVG").0)
+  expect_by_body(a, "{crlf(monday)}{lead}", 1, report, ["{lead}\n"])
+}
+
+test "a joined message that may have another inside it is incomplete" with scenarios {
+  joined = "Message-ID: <1>\n\nDear An{tuesday}Message-ID: <2>\n\ntwo\n"
+  with_archives(archive_of([joined]), "{monday}Lines: 1\nMessage-ID: <1>\n\nDear", () => {
+    result = run_command("a b --by-body -o new")
+    expect result.stdout.contains("  not kept from b #1: Lines\n{hiding_problem}\n")
+    expect result.exit_code == 1
+  })
+}
+
 // ## Generated archives
 
 const two_parts = "--b\n\none\n--b\nContent-Type: image/png\n\ntwo\n--b--\nbye\n"

@@ -45,8 +45,8 @@ fn find_missing_parts(rebuilt: Rebuilt, flaws: [Flaw]) -> List<Gap> {
   // The copies that go on past a dispute show what comes after it. Otherwise no copy has more than
   // the message does, and the part that's cut off is the one that runs to its end.
   var outlines: List<Outline> = if rebuilt.is_disputed {
-    longer = rebuilt.copies.filter(one => one.size > size)
-    longer.sorted_by(one => (-one.size, one)).map(one => Outline.of(one))
+    longer = rebuilt.copies.filter(one => one.size > rebuilt.agreed().size)
+    longer.sorted_by(one => (-one.size, one)).map(one => outline_past_dispute(rebuilt, one))
   } else {
     [Outline.of(rebuilt.bytes)]
   }
@@ -79,6 +79,13 @@ fn find_missing_parts(rebuilt: Rebuilt, flaws: [Flaw]) -> List<Gap> {
 
   if outlines.all(outline => outline.is_unclosed) { gaps.push(:unseen_parts) }
   gaps
+}
+
+// A joined copy is just a body. It's put after what's saved, so that its parts have those offsets.
+fn outline_past_dispute(rebuilt: Rebuilt, compared: [u8]) -> Outline {
+  if not rebuilt.is_joined() { return Outline.of(compared) }
+
+  Outline.of(rebuilt.bytes + compared[rebuilt.agreed().size..])
 }
 
 type Leaf { label: Label, start: Size, end: Size }

@@ -24,6 +24,17 @@ pub data Join { body: List<u8>, lead: Size, roles: List<Role> }
 // What became of a copy in a join. `not_kept` names its fields that the lead lacks.
 pub type Role = set_aside | lined_up(not_kept: List<Text>)
 
+// The rebuilt bytes that `copies` line up with.
+pub fn Rebuilt.agreed(self) -> [u8] {
+  if @second_try is some(:joined(join)) { join.body } else { @bytes }
+}
+
+pub fn Rebuilt.is_joined(self) -> Bool { @second_try is some(:joined(_)) }
+
+pub fn Rebuilt.is_set_aside(self, at: Int) -> Bool {
+  @second_try is some(:joined(join)) and join.roles[at] is :set_aside
+}
+
 pub fn rebuild(fragments: [Fragment]) -> Rebuilt {
   // No byte is made up: one copy holds them all.
   claim result.bytes.is_empty() or any fragment in fragments {

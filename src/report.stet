@@ -58,8 +58,11 @@ fn paragraph(entry: Entry, rebuilt: Rebuilt, flaws: [Flaw]) -> List<Text> {
   claim result[0] == "{title(entry.identity)}: {status}, {rebuilt.bytes.size.with_noun("byte")}"
   claim result[1..1 + entry.places.size] == contribution_lines(entry.places, rebuilt)
 
-  // A complete message has no more to say, and one that lacks something always says so.
-  claim if flaws.is_empty() { result[1 + entry.places.size..] == [""] }
+  // A complete message only adds how it was joined, and one that lacks something always says so.
+  claim if flaws.is_empty() {
+    result[1 + entry.places.size..] == second_try_lines(entry.places, rebuilt) + [""]
+  }
+
   claim if any flaw in flaws { flaw.is_loss() } {
     result[result.size - 2].starts_with("  missing: ")
   }
@@ -68,6 +71,7 @@ fn paragraph(entry: Entry, rebuilt: Rebuilt, flaws: [Flaw]) -> List<Text> {
   heading = "{title(entry.identity)}: {verdict}, {rebuilt.bytes.size.with_noun("byte")}"
   var lines: List<Text> = [heading]
   lines.append(contribution_lines(entry.places, rebuilt))
+  lines.append(second_try_lines(entry.places, rebuilt))
   lines.append(flaw_lines(entry.places, rebuilt, flaws))
   lines.append(missing_lines(rebuilt, flaws))
   lines.push("")
@@ -95,19 +99,34 @@ fn title(identity: Identity) -> Text {
 fn contribution_lines(places: [Place], rebuilt: Rebuilt) -> List<Text> {
   proved require rebuilt.copies.size == places.size
   claim result.size == places.size
+  spec own_unit = if rebuilt.is_joined() { "body byte" } else { "byte" }
   claim every at, one in rebuilt.copies {
-    result[at].starts_with(
-      "  {places[at].name()}: contributed {min(one.size, rebuilt.bytes.size).with_commas()} of its {one.size.with_noun("byte")}"
-    )
+    rebuilt.is_set_aside(at)
+      or result[at].starts_with(
+        "  {places[at].name()}: contributed {min(one.size, rebuilt.agreed().size).with_commas()} of its {one.size.with_noun(own_unit)}"
+      )
   }
 
-  contributions = rebuilt.copies.map(one => min(one.size, rebuilt.bytes.size))
+  claim every at, place in places {
+    if rebuilt.is_set_aside(at) {
+      result[at] == "  {place.name()}: cut off in its header, and set aside"
+    }
+  }
+
+  unit = if rebuilt.is_joined() { "body byte" } else { "byte" }
+  agreed_size = rebuilt.agreed().size
+  contributions = rebuilt.copies.map(one => min(one.size, agreed_size))
   ranked = contributions.sorted()
-  runner_up = if ranked is [.., second, _] { second } else { rebuilt.bytes.size }
+  runner_up = if ranked is [.., second, _] { second } else { agreed_size }
 
   var lines = List<Text>()
   for index, contributed in contributions {
-    size = rebuilt.copies[index].size.with_noun("byte")
+    if rebuilt.is_set_aside(index) {
+      lines.push("  {places[index].name()}: cut off in its header, and set aside")
+      continue
+    }
+
+    size = rebuilt.copies[index].size.with_noun(unit)
     var line = "  {places[index].name()}: contributed {contributed.with_commas()} of its {size}"
     if contributed > runner_up {
       line.add(", {(contributed - runner_up).with_commas()} found in no other copy")
@@ -117,6 +136,26 @@ fn contribution_lines(places: [Place], rebuilt: Rebuilt) -> List<Text> {
   }
 
   lines
+}
+
+fn second_try_lines(places: [Place], rebuilt: Rebuilt) -> List<Text> {
+  claim result.is_empty() == (rebuilt.second_try is none)
+
+  match rebuilt.second_try {
+    none => []
+    some(:differs_in(name)) => ["  not lined up: the copies differ in {name}"]
+    some(:joined(join)) => {
+      lead = places[join.lead].name()
+      var lines: List<Text> = ["  lined up by body, with the header and line endings of {lead}"]
+      for index, role in join.roles {
+        if role is :lined_up(names) and not names.is_empty() {
+          lines.push("  not kept from {places[index].name()}: {names.join(", ")}")
+        }
+      }
+
+      lines
+    }
+  }
 }
 
 fn flaw_lines(places: [Place], rebuilt: Rebuilt, flaws: [Flaw]) -> List<Text> {
@@ -144,9 +183,10 @@ fn missing_lines(rebuilt: Rebuilt, flaws: [Flaw]) -> List<Text> {
 }
 
 fn dispute_lines(places: [Place], rebuilt: Rebuilt) -> List<Text> {
-  offset = rebuilt.bytes.size
-  before = quoted(rebuilt.bytes.last_items(excerpt_bytes))
-  var lines: List<Text> = ["  disputed at offset {offset.with_commas()}, after {before}:"]
+  offset = rebuilt.agreed().size
+  kind = if rebuilt.is_joined() { "body offset" } else { "offset" }
+  before = quoted(rebuilt.agreed().last_items(excerpt_bytes))
+  var lines: List<Text> = ["  disputed at {kind} {offset.with_commas()}, after {before}:"]
   for index, one in rebuilt.copies {
     if one.size > offset {
       lines.push(
