@@ -824,12 +824,26 @@ fn field_line(field: Field?, line_end: Str) -> Text {
   if field is some(at) { "{model.archive_fields[at]}: 9999{line_end}" } else { "" }
 }
 
-fn Mail.archive(self, shelf: Shelf) -> Text {
+// What stored an archive. It adds a field to each header, and may convert the line endings.
+table Program | field: Str                | converts: Bool {
+  plain       | ""                        | false
+  converter   | ""                        | true
+  server      | "Received: by\n one\n"    | false
+  relay       | "received: byone\n"       | true
+  gmail       | "X-Gmail-Labels: Inbox\n" | true
+  forwarder   | "Cc: d\n"                 | false
+}
+
+fn Mail.stored_by(self, program: Program) -> Mail {
+  Mail { ..self, is_crlf: @is_crlf != program.converts }
+}
+
+fn Mail.archive(self, shelf: Shelf, added_field: Str) -> Text {
   var archive = "", last_id_end = 0
   for stored in @copies.filter(one => one.shelf == shelf) {
     line_end = stored.line_end(self)
     archive.add("{stored.separator.line()}{line_end}{field_line(stored.field_before_id, line_end)}")
-    archive.add("Message-ID: {stored.letter.id}{line_end}")
+    archive.add("{added_field.replace("\n", line_end)}Message-ID: {stored.letter.id}{line_end}")
     last_id_end = archive.size
     archive.add(field_line(stored.field_after_id, line_end))
     archive.add(stored.rest(self).replace("\nFrom ", "\n>From "))
@@ -845,18 +859,26 @@ fn Mail.archive(self, shelf: Shelf) -> Text {
   archive
 }
 
-fn expect_model(mail: Mail) {
-  archives: List<(Text, Text)> = Shelf.all.map(shelf => ("{shelf.name}", mail.archive(shelf)))
+// If it's told which program stored each archive, the run has --by-body.
+fn expect_model(mail: Mail, stored_by: [Program; 3]? = none) {
+  programs = stored_by else [:plain, :plain, :plain]
+  archives: List<(Text, Text)> = Shelf.all.map(shelf => {
+    program = programs[Int(shelf)]
+    ("{shelf.name}", mail.stored_by(program).archive(shelf, program.field))
+  })
+
   for (name, archive) in archives { write_file(name, archive) }
-  result = run_command("a b c -o abc")
-  expect run_command("c a b a -o cab") == result
+  option = if stored_by is none { "" } else { " --by-body" }
+  result = run_command("a b c -o abc{option}")
+  expect run_command("c a b a -o cab{option}") == result
   expect read_file("cab") == read_file("abc")
 
-  messages = model.reassemble(archives)
+  messages = model.reassemble(archives, is_by_body: stored_by is not none)
   saved = mbox.parse(read_file("abc") else panic("it's saved"))
   expect saved.size == messages.size
   for index, message in messages {
-    expect saved[index].bytes == "{message.text.trim_suffix("\n")}\n".bytes
+    ended = if message.text.is_empty() { "" } else { "{message.text.trim_suffix("\n")}\n" }
+    expect saved[index].bytes == ended.bytes
     expect saved[index].sender == message.separator.sender
     expect saved[index].received_at == message.separator.saved_date()
   }
@@ -866,7 +888,8 @@ fn expect_model(mail: Mail) {
 
   total = "{messages.size.with_noun("message")}: {complete} complete, {messages.size - complete} incomplete"
   expected = messages.flat_map(message => message.report + [""]) + [total]
-  skips_parts = mail.copies.any(stored => stored.may_garble_header(mail))
+  skips_parts =
+    mail.copies.any(stored => stored.may_garble_header(mail.stored_by(programs[Int(stored.shelf)])))
   expect modeled_lines(result.stdout, skips_parts)
     == modeled_lines(expected.join("\n"), skips_parts)
 
@@ -908,6 +931,27 @@ test "matches the model wherever two copies differ" with scenarios {
       // A third copy that ends just there has no part in the dispute.
       cut = Stored { letter, damage: :cut(at), shelf: :c }
       expect_model(Mail { copies: [Stored { letter }, changed, cut], is_crlf })
+    }
+  })
+}
+
+test "matches the model with --by-body" (mail: Mail, programs: [Program; 3]) with scenarios {
+  with_archives("", "", () => expect_model(mail, programs))
+}
+
+test "matches the model wherever a joined copy is cut or differs" with scenarios {
+  letter = each(Letter.all)
+  is_crlf = each(false, true)
+  programs: [Program; 3] = [:server, :gmail, :relay]
+  with_archives("", "", () => {
+    for at in 0..=110 {
+      changed = Stored { letter, damage: :changed(at), shelf: :b }
+      cut = Stored { letter, damage: :cut(at), shelf: :c }
+      expect_model(Mail { copies: [Stored { letter }, changed, cut], is_crlf }, programs)
+
+      losses: [Offset?; 3] = [none, at, none]
+      copies: Copies = [Stored { letter }, Stored { letter, shelf: :b }]
+      expect_model(Mail { copies, is_crlf, losses }, programs)
     }
   })
 }

@@ -30,16 +30,22 @@ pub const archive_fields: List<Text> = [
 pub data Message { separator: Separator, text: Text, is_complete: Bool, report: List<Text> }
 
 // Takes each archive's name and contents, in order of name.
-pub fn reassemble(archives: [(Text, Text)]) -> List<Message> {
+pub fn reassemble(archives: [(Text, Text)], is_by_body: Bool) -> List<Message> {
   copies = archives.flat_map(((name, archive)) => copies_in(name, archive))
   ids = Set.of(copies.map(one => one.id())).keys().sorted()
-  messages = ids.map(id => message_of(copies.filter(one => one.id() == id)))
+  messages = ids.map(id => message_of(copies.filter(one => one.id() == id), is_by_body))
   messages.sorted_by(message => message.separator.rank)
 }
 
 // ## Reading
 
-type Held { name: Text, separator: Separator, text: Text = "", lengths: List<Int> = [] }
+type Held {
+  name: Text,
+  separator: Separator,
+  is_crlf: Bool,
+  text: Text = "",
+  lengths: List<Int> = [],
+}
 
 fn Held.id(self) -> Text {
   "<{@text.cut('<').1?.cut('>').0 else panic("it has an ID")}>"
@@ -54,6 +60,7 @@ fn copies_in(name: Str, archive: Str) -> List<Held> {
       copies.push(Held {
         name: "{name} #{copies.size + 1}",
         separator: separator else panic("it's one of ours"),
+        is_crlf: line.ends_with("\r\n"),
       })
     } else if line.strip_prefix("Content-Length:") is some(value) {
       if value.trim().to_int() is some(length) { copies[copies.size - 1].lengths.push(length) }
@@ -105,38 +112,61 @@ fn Held.sure_size(self) -> Int {
 
 // ## Rebuilding
 
+// What's compared of a copy. Its bytes are less sure after each of the `sizes`, which are in order.
+type Voter { text: Text, sizes: [Int; 3] }
+
+fn Held.voter(self) -> Voter {
+  Voter { text: @text, sizes: [@sure_size(), @likely_size(), @text.size] }
+}
+
+// `compared` has each copy without what gave way.
+type Tally { text: Text, is_disputed: Bool, compared: List<Text> }
+
 // Takes a vote at each offset, among the copies that nothing has contradicted. Only the surest of
-// their bytes have one. Also returns whether there's a dispute.
-fn vote(copies: [Held]) -> (Text, Bool) {
-  var message = ""
+// their bytes have one.
+fn vote(copies: [Voter]) -> Tally {
+  var text = ""
   loop {
-    at = message.size
-    voters = copies.filter(one => one.text.size > at and one.text.starts_with(message))
-    sure = voters.filter(one => one.sure_size() > at)
-    likely = voters.filter(one => one.likely_size() > at)
-    counted = if not sure.is_empty() {
-      sure
-    } else if not likely.is_empty() {
-      likely
-    } else {
-      voters
+    at = text.size
+    voters = copies.filter(one => one.text.size > at and one.text.starts_with(text))
+    doubts = voters.map(one => one.sizes.count(size => size <= at))
+    counted = voters.filter(one => one.sizes.count(size => size <= at) == doubts.min())
+    votes = Set.of(counted.map(one => one.text[at])).keys()
+    if votes.size != 1 {
+      return Tally {
+        text,
+        is_disputed: votes.size > 1,
+        compared: copies.map(one => one.kept(text)),
+      }
     }
 
-    votes = Set.of(counted.map(one => one.text[at])).keys()
-    if votes.size != 1 { return (message, votes.size > 1) }
-    message.push(votes[0])
+    text.push(votes[0])
   }
 }
 
-fn message_of(copies: [Held]) -> Message {
-  (text, is_disputed) = vote(copies)
-  compared: List<Text> = copies.map(one => {
-    sizes = [one.text.size, one.likely_size()]
-    size =
-      sizes.first_where(size => one.text.starts_with(text) or text.starts_with(one.text[..size]))
-    one.text[..(size else one.sure_size())]
-  })
+fn Voter.kept(self, agreed: Str) -> Text {
+  sizes = [@text.size, @sizes[2], @sizes[1]]
+  size = sizes.first_where(size => @text.starts_with(agreed) or agreed.starts_with(@text[..size]))
+  @text[..(size else @sizes[0])]
+}
 
+// `text` is what's saved. `header` is what comes before the tally's text, with LF for CR LF.
+// `notes` are the lines about a second try. `lead` is the saved copy, if it's joined.
+type Attempt {
+  text: Text,
+  tally: Tally,
+  header: Text = "",
+  notes: List<Text> = [],
+  lead: Held? = none,
+}
+
+fn message_of(copies: [Held], is_by_body: Bool) -> Message {
+  first = vote(copies.map(one => one.voter()))
+  var attempt = Attempt { text: first.text, tally: first }
+  if is_by_body and first.is_disputed { attempt = second_try(copies, attempt) }
+
+  text = attempt.text
+  Tally { text: agreed, is_disputed, compared } = attempt.tally
   looks_complete = not is_disputed
     and text.ends_with("\n")
     and header_size(text) is not none
@@ -145,30 +175,38 @@ fn message_of(copies: [Held]) -> Message {
   // The generated lengths are all far too long, unless an archive is cut in their digits.
   is_short = looks_complete
     and not content_type(text).starts_with("multipart/")
-    and copies.any(one => one.lengths.any(length => length > body_size(text)))
+    and copies.any(one => one.lengths.any(length => length > attempt.body_size_for(one)))
 
   is_complete = looks_complete and not is_short
 
   status = if is_complete { "complete" } else { "incomplete" }
   var report: List<Text> = ["{copies[0].id()}: {status}, {text.size} bytes"]
-  holders = List.filled_by(text.size, at => compared.count(one => one.size > at))
+  body = if attempt.lead is none { "" } else { "body " }
+  holders = List.filled_by(agreed.size, at => compared.count(one => one.size > at))
   for index, one in compared {
-    given = min(one.size, text.size)
+    if attempt.lead is not none and copies[index].is_set_aside(copies) {
+      report.push("  {copies[index].name}: cut off in its header, and set aside")
+      continue
+    }
+
+    given = min(one.size, agreed.size)
     alone = holders.first_items(given).count(count => count == 1)
     note = if alone > 0 and copies.size > 1 { ", {alone} found in no other copy" } else { "" }
-    report.push("  {copies[index].name}: contributed {given} of its {one.size} bytes{note}")
+    size = one.size.with_noun("{body}byte")
+    report.push("  {copies[index].name}: contributed {given} of its {size}{note}")
   }
 
+  report.append(attempt.notes)
   if is_disputed {
-    report.push("  disputed at offset {text.size}, after {quoted(text.last_bytes(24))}:")
+    report.push("  disputed at {body}offset {agreed.size}, after {quoted(agreed.last_bytes(24))}:")
     for index, one in compared {
-      if one.size <= text.size { continue }
-      report.push("    {copies[index].name} has {quoted(one[text.size..].first_bytes(24))}")
+      if one.size <= agreed.size { continue }
+      report.push("    {copies[index].name} has {quoted(one[agreed.size..].first_bytes(24))}")
     }
   }
 
   missing = if is_disputed {
-    missing_after_dispute(text, compared)
+    missing_after_dispute(attempt.header + agreed, compared.map(one => attempt.header + one))
   } else if is_short {
     [parts_of(text).last()?.missing_from(text.size) else "the end of the message"]
   } else {
@@ -181,6 +219,97 @@ fn message_of(copies: [Held]) -> Message {
 }
 
 fn quoted(text: Str) -> Text { "\"{text.replace("\r", `\r`).replace("\n", `\n`)}\"" }
+
+// ## Joining by body
+
+const key_fields = "From To Cc Date Subject Content-Type Content-Transfer-Encoding"
+
+fn second_try(copies: [Held], take first: Attempt) -> Attempt {
+  lined = copies.filter(one => not one.is_set_aside(copies))
+  if lined.is_empty() { return first }
+
+  for name in key_fields.words() {
+    if lined.any(one => one.values(name) != lined[0].values(name)) {
+      return Attempt { ..first, notes: ["  not lined up: the copies differ in {name}"] }
+    }
+  }
+
+  tally = vote(copies.map(one => {
+    if one.is_set_aside(copies) { Voter { text: "", sizes: [0, 0, 0] } } else { one.body_voter() }
+  }))
+
+  lead = lined.sorted_by(one => {
+    at = copies.find(one) else panic("it's one of them")
+    (-tally.compared[at].size, -one.text.size, one.text[..])
+  })[0]
+
+  var text = lead.text
+  while lf(text[lead.header().size..]) != tally.text {
+    text.truncate(text.size - if text.ends_with("\r\n") { 2 } else { 1 })
+  }
+
+  if text.size <= first.text.size or not text.starts_with(first.text) { return first }
+
+  var notes: List<Text> = ["  lined up by body, with the header and line endings of {lead.name}"]
+  for one in lined {
+    // No generated copy has a field twice.
+    names = one.fields().filter(((name, value)) => not lead.values(name).has(value)).map(it => it.0)
+    if not names.is_empty() { notes.push("  not kept from {one.name}: {names.join(", ")}") }
+  }
+
+  Attempt { text, tally, header: lf(lead.header()), notes, lead }
+}
+
+fn Held.header(self) -> Text { mime.Headers.parse(@text).raw.utf8_lossy() }
+
+fn Held.fields(self) -> List<(Text, Text)> {
+  mime.Headers.parse(@text).fields().map(field => {
+    ("{field.name}", field.value.utf8_lossy().words().list().join(""))
+  })
+}
+
+fn Held.values(self, name: Str) -> List<Text> {
+  @fields().filter(field => field.0.lower_ascii() == name.lower_ascii()).map(field => field.1)
+}
+
+fn Held.is_set_aside(self, copies: [Held]) -> Bool {
+  header = @header()
+  rest = lines_of(@text[min(header.size, @sure_size())..@sure_size()])
+  if header_size(header) is none {
+    if rest.size <= 1 or rest[1..] == ["\r"] { return true }
+
+    // A stray line may be part of the header.
+    return header_size(@text[..@sure_size()]) is none
+      and copies.any(other => lines_of(lf(other.header())).has(lf(rest[0])))
+  }
+
+  // Or its body may be the next From line.
+  if @sure_size() >= header.size or not @text[header.size..].starts_with("F") { return false }
+  copies.any(other => {
+    pairs = key_fields.words().map(name => (@values(name), other.values(name)))
+    header_size(other.header()) is not none
+      and pairs.any(((own, more)) => own != more)
+      and pairs.all(((own, more)) => own.is_empty() or more.first()?.starts_with(own[0]) == true)
+  })
+}
+
+// A CR that it's cut after is the least sure of all.
+fn Held.body_voter(self) -> Voter {
+  start = @header().size
+  text = lf(@text[start..])
+  sure = lf(@text[start..max(start, @sure_size())].trim_suffix("\r")).size
+  likely = lf(@text[start..max(start, @likely_size())]).size
+  cr_at = sure + text[sure..].cut('\r').0.size
+  Voter { text, sizes: [sure, min(likely, cr_at), cr_at] }
+}
+
+fn Attempt.body_size_for(self, held: Held) -> Int {
+  lead = @lead else return body_size(@text)
+  if held.is_crlf == lead.is_crlf { return body_size(@text) }
+  @tally.text.replace("\n", if held.is_crlf { "\r\n" } else { "\n" }).size
+}
+
+fn lf(text: Str) -> Text { text.replace("\r\n", "\n") }
 
 // ## Missing parts
 
@@ -258,7 +387,8 @@ fn whole_header(text: Str) -> Text? {
 
 fn fields_of(text: Str) -> Text {
   lines = lines_of(text)
-  lines.first_items(lines.find_where(line => not line.has(':')) else lines.size).join("")
+  end = lines.find_where(line => not line.has(':') and not line.starts_with(" "))
+  lines.first_items(end else lines.size).join("")
 }
 
 fn content_type(text: Str) -> Text { mime.Headers.parse(text).content_type() }
