@@ -1212,3 +1212,106 @@ test "any number of zeros is left out" with scenarios {
   count = (1 << each(10, 16, 17)) + each(-1, 0, 1)
   with_archives("", "", () => expect_same_with_zeros(archive, count))
 }
+
+// ## What joining must never do
+
+// The copy is cut at each byte after its Message-ID. Its archive may stop there, or end the line
+// and go on, and may then be cut again.
+test "a cut copy from another program takes nothing from a whole one" with scenarios {
+  (line_end, whole_end) = each(("\n", "\r\n"), ("\r\n", "\n"))
+  next = each<Text?>(none, "", "\n", "\nFr", "\nFrom bob")?.replace("\n", line_end)
+  body = ">From me\n\n>>From you\nbye\n"
+  whole = "X-Gmail-Labels: Inbox,Deeds\nMessage-ID: <1>\nTo: c\n\n{body}".replace("\n", whole_end)
+  start = "{monday}Message-ID: <1>\n".replace("\n", line_end)
+  rest = "X-UID: 4\nTo:\n c\nLines: 4\n\n{body}".replace("\n", line_end)
+  with_archives("{monday}{whole}{whole_end}", "", () => {
+    // The first bytes after a whole message can't be told from more of it.
+    for size in 0..rest.trim_end().size {
+      cut = "{start}{rest[..size]}"
+      ending = if next is none or cut.ends_with("\n") { "" } else { line_end[..] }
+      write_file("b", "{cut}{ending}{next else ""}")
+      expect run_command("a b --by-body -o new{size}").exit_code == 0
+      expect read_file("new{size}") == archive_of([whole])
+    }
+  })
+}
+
+// How a header goes on after its Message-ID.
+table Opening | text: Str {
+  open        | ""
+  ended       | "\n"
+  with_field  | "Lines: 1\n\n"
+}
+
+// Each copy is the last thing in its own archive.
+type Garbled { opening: Opening, pieces: List<Piece>, is_crlf: Bool }
+
+fn Garbled.message(self) -> Text {
+  // These pieces would start another message, or be left out of what's saved.
+  kept =
+    @pieces.filter(piece => piece is not (:separator | :joined | :bare_from | :length | :status))
+  text = @opening.text + kept.map(piece => piece.text).join("")
+  "Message-ID: <1>\n{text}".replace("\n", if @is_crlf { "\r\n" } else { "\n" })
+}
+
+// Returns a run's report, and its message without any line ending that the mbox writer gave it.
+fn outcome_of(command: Str) -> (Text, Text) {
+  report = run_command("{command} -o new").stdout
+  size = report.cut_text("complete, ").1?.cut(' ').0.replace(",", "").to_int()
+  saved = mbox.parse(read_file("new") else panic("it's saved"))[0].bytes
+  remove_file("new")
+  (report, saved[..(size else panic("it's reported"))].utf8_lossy())
+}
+
+test "what's saved is the start of one copy, and begins with all that's saved without the option" (
+  copies: [Garbled; 3],
+) with scenarios {
+  names = ["a", "b", "c"]
+  messages = copies.map(one => one.message())
+  with_archives("", "", () => {
+    for at, message in messages {
+      write_file(names[at], "{monday}{message}{if message.ends_with("\n") { "\n" } else { "" }}")
+    }
+
+    (report, saved) = outcome_of("a b c --by-body")
+    expect saved.starts_with(outcome_of("a b c").1)
+    expect messages.any(message => message.starts_with(saved))
+
+    // No copy says otherwise of a joined body, until its last few bytes.
+    lead = names.find_where(name => report.contains("line endings of {name} #1")) else return
+    saved_body = saved[mime.Headers.parse(messages[lead]).raw.size..].replace("\r\n", "\n")
+    for at, message in messages {
+      if report.contains("{names[at]} #1: cut off in its header") { continue }
+
+      body = message[mime.Headers.parse(message).raw.size..].replace("\r\n", "\n")
+      shared = body.bytes.common_prefix(saved_body).size
+      expect shared == saved_body.size or body[shared..].trim_chars(may_be_archives).is_empty()
+    }
+  })
+}
+
+const may_be_archives = ascii_set("\r\n>Fr")
+
+test "damage never stops a run with the option, or changes an undisputed message" (
+  a: List<Piece>,
+  b: List<Piece>,
+) with scenarios {
+  texts =
+    [a, b].map(pieces => "{monday}Message-ID: <1>\n" + pieces.map(piece => piece.text).join(""))
+  with_archives(texts[0], texts[1], () => {
+    plain = run_command("a b -o plain")
+    result = run_command("a b --by-body -o new")
+    expect result.exit_code <= plain.exit_code and result.stderr == plain.stderr
+
+    paragraphs = result.stdout.split_text("\n\n")
+    saved = mbox.parse(read_file("new") else panic("it's saved"))
+    for index, message in mbox.parse(read_file("plain") else panic("it's saved")) {
+      before = plain.stdout.split_text("\n\n")[index]
+      if not before.contains("  disputed at ") {
+        expect paragraphs[index] == before and saved[index] == message
+      } else if paragraphs[index].contains(": complete, ") {
+        expect mime.parse(saved[index].bytes, mime.Limits {}).1 == []
+      }
+    }
+  })
+}
