@@ -1,6 +1,7 @@
 #!/usr/bin/env python3
 # Rebuilds many messages and one large one from three archives, each of which has a third of them
-# whole and the rest cut at random. The arguments can set the count, and the large one's megabytes.
+# whole and the rest cut at random. Then does it again by body, as if three different programs had
+# stored them. The arguments can set the count, and the large one's megabytes.
 import base64
 import os
 import random
@@ -23,15 +24,32 @@ def message(number):
     )
 
 
-with open("a", "wb") as a, open("b", "wb") as b, open("c", "wb") as c, open("all", "wb") as whole:
-    for number in range(count):
-        text = message(number)
-        whole.write(separator + text + b"\n")
-        for index, archive in enumerate([a, b, c]):
-            size = len(text) if index == number % 3 else rng.randrange(text.index(b"\n"), len(text))
-            archive.write(separator + text[:size].removesuffix(b"\n") + b"\n\n")
+def stored_by(program, text):
+    text = b"".join(b"Received: by %d.%d\n" % (program, hop) for hop in range(3)) + text
+    return text.replace(b"\n", b"\r\n") if program == 0 else text
 
-command = [os.environ["PROGRAM"], "c", "a", "b", "-o", "new"]
-report = subprocess.run(command, stdout=subprocess.PIPE, check=True, text=True).stdout
-assert report.endswith(f"{count:,} messages: {count:,} complete, 0 incomplete\n")
-subprocess.run(["cmp", "all", "new"], check=True)
+
+# A cut copy lacks more than its last `spare` bytes.
+def check(store, spare, *options):
+    with open("a", "wb") as a, open("b", "wb") as b, open("c", "wb") as c, open("all", "wb") as whole:
+        for number in range(count):
+            original = message(number)
+            for index, archive in enumerate([a, b, c]):
+                text = store(index, original)
+                if index == number % 3:
+                    whole.write(separator + text + b"\n")
+                else:
+                    text = text[: rng.randrange(text.index(b">") + 1, len(text) - spare)]
+                archive.write(separator + text.removesuffix(b"\n") + b"\n\n")
+
+    command = [os.environ["PROGRAM"], "c", "a", "b", "-o", "new", *options]
+    report = subprocess.run(command, stdout=subprocess.PIPE, check=True, text=True).stdout
+    assert report.endswith(f"{count:,} messages: {count:,} complete, 0 incomplete\n")
+    subprocess.run(["cmp", "all", "new"], check=True)
+    os.remove("new")
+
+
+check(lambda _, text: text, 0)
+
+# A copy that only lacks its line ending is as long as the whole one, so it could be the lead.
+check(stored_by, len(b"\r\n"), "--by-body")
