@@ -1,7 +1,7 @@
 // Tells a copy of a message apart from what its archive added to it.
 import extra/mbox
 import ./lengths { Length }
-import ./line_ends { with_lf }
+import ./line_ends { as_lf, as_lf_of_halves, with_lf }
 
 // One archive's copy of a message, or that copy's body. The first `sure_size` bytes are surely the
 // message's own. The few after them are its doubtful ending, which the archive may have added. An
@@ -89,16 +89,26 @@ pub fn Fragment.of(take stored: mbox.Message, lengths: [Length] = []) -> Fragmen
 pub fn Fragment.sure_bytes(self) -> [u8] { @bytes[..@sure_size] }
 pub fn Fragment.likely_bytes(self) -> [u8] { @bytes[..@likely_size] }
 
-// Where the bytes that are sure end, if a last CR may have been cut from its LF.
-pub fn Fragment.sure_size_without_cr(self) -> Size {
-  if @sure_bytes().ends_with("\r") { @sure_size - 1 } else { @sure_size }
+// What comes after `start`, with CR LF as LF, apart from the doubtful ending and a CR just before
+// it.
+pub spec fn Fragment.sure_body(self, start: Int) -> [u8] {
+  end = if @bytes.get(@sure_size - 1) == '\r' { @sure_size - 1 } else { @sure_size }
+  if 0 <= start <= end { as_lf(@bytes[start..end]) } else { [] }
 }
 
 // Returns what comes after `start`, with each CR LF as LF. The same bytes are in doubt, and so is a
-// CR just before them. Such a lone CR is never likely.
+// CR just before them, which may have been cut from its LF. Such a lone CR is never likely.
 pub fn Fragment.body(self, start: Size) -> Fragment {
+  require start <= @bytes.size
+  claim result.bytes == as_lf(@bytes[start..])
+  claim result.sure_bytes() == @sure_body(start)
+
+  sure = @sure_bytes()
+  sure_end = max(start, (sure.strip_suffix("\r") else sure).size)
+  proof as_lf_of_halves(@bytes[start..], sure_end - start)
+
   bytes = with_lf(@bytes[start..])
-  sure_size = bytes.size - with_lf(@bytes[max(start, @sure_size_without_cr())..]).size
+  sure_size = bytes.size - with_lf(@bytes[sure_end..]).size
   likely_size = bytes.size - with_lf(@bytes[max(start, @likely_size)..]).size
   cr_at = sure_size + bytes[sure_size..].find_or_end('\r')
   Fragment { bytes, sure_size, likely_size: min(likely_size, cr_at), lengths: @lengths }
@@ -108,6 +118,8 @@ pub fn Fragment.body(self, start: Size) -> Fragment {
 pub fn Fragment.find_cut_cr(self) -> Size? { @sure_size + try @bytes[@sure_size..].find('\r') }
 
 pub fn Fragment.before_cut_cr(self) -> Fragment {
+  claim @bytes.starts_with(result.bytes) and result.sure_bytes() == @sure_bytes()
+
   end = @find_cut_cr() else return self
   likely_size = min(@likely_size, end)
   Fragment { bytes: @bytes[..end], sure_size: @sure_size, likely_size, lengths: @lengths }

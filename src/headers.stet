@@ -76,10 +76,21 @@ pub fn Header.values(self, name: Str) -> List<u8> {
 
 // Returns the first of the key fields that the headers differ in.
 pub fn first_difference(headers: [Header?]) -> Text? {
+  claim (result is none) == every name in key_fields { all_match(headers, name) }
+  claim if result is some(name) { key_fields.has(name) and not all_match(headers, name) }
+
   key_fields.first_where(name => {
     values = headers.filter_map(header => header?.values(name))
     values.any(one => one != values[0])
   })
+}
+
+pub spec fn all_match(headers: [Header?], name: Str) -> Bool {
+  every first in headers {
+    every second in headers {
+      if first is some(one) and second is some(other) { one.values(name) == other.values(name) }
+    }
+  }
 }
 
 // Names the fields whose name and value the lead doesn't have, each once.

@@ -1,20 +1,35 @@
 // Gives a disputed message a second try, by lining up its copies' bodies.
 import ./fragments { Fragment }
-import ./headers { Header, first_difference, without_cut }
+import ./headers { Header, all_match, first_difference, key_fields, without_cut }
 import ./lengths { Length }
-import ./line_ends { last_is_crlf, stored_start }
+import ./line_ends { as_lf, last_is_crlf, stored_start }
 import ./readings { Readings }
 import ./rebuild { Join, Rebuilt, Role, rebuild }
+import ./stitch { agree, differ_at }
 
 // Each list has an item for each copy. One that's set aside has no header, and an empty body.
 pub type Lineup {
-  fragments: List<Fragment> = [],
-  headers: List<Header?> = [],
-  bodies: List<Fragment> = [],
+  pub readonly fragments: List<Fragment>,
+  headers: List<Header?>,
+  bodies: List<Fragment>,
 } where headers.size == fragments.size and bodies.size == fragments.size
+  claim every at, fragment in @fragments {
+    is_body_of(@bodies[at], fragment, body_start(fragment, @headers[at]))
+  }
+
+// Only a doubtful ending may be left out.
+spec fn is_body_of(body: Fragment, fragment: Fragment, start: Int) -> Bool {
+  0 <= start <= fragment.bytes.size
+    and as_lf(fragment.bytes[start..]).starts_with(body.bytes)
+    and body.bytes[..body.sure_size] == fragment.sure_body(start)
+}
 
 // Chooses each copy's reading again, by the bodies alone.
 pub fn Lineup.of(take copies: List<Readings>) -> Lineup {
+  // No copy is left out or swapped for another.
+  claim result.fragments.size == (old copies).size
+  claim every at, found in old copies { found.has(result.fragments[at]) }
+
   headers = without_cut(copies.map(found => Header.of(found[0])))
   for at, edit found in copies {
     // The header is only compared as it's usually read.
@@ -23,19 +38,40 @@ pub fn Lineup.of(take copies: List<Readings>) -> Lineup {
     }
   }
 
-  var options = List<Readings>()
-  for at, found in copies {
-    options.push(found.map(reading => reading.body(body_start(reading, headers[at]))))
-  }
-
-  guide = readings.find_guide(options)
-  chosen = options.map(found => readings.closest(found, guide))
-  fragments = take_chosen(copies, chosen)
-  bodies = take_chosen(options, chosen)
+  (fragments, bodies) = choose_by_body(copies, headers)
   Lineup { fragments, headers, bodies: without_cut_crs(bodies) }
 }
 
+// Returns one reading of each copy, and its body.
+fn choose_by_body(
+  take copies: List<Readings>,
+  headers: [Header?],
+) -> (List<Fragment>, List<Fragment>) {
+  require headers.size == copies.size
+  claim result.0.size == headers.size and result.1.size == headers.size
+  claim every at, found in old copies { found.has(result.0[at]) }
+  claim every at, fragment in result.0 {
+    is_body_of(result.1[at], fragment, body_start(fragment, headers[at]))
+  }
+
+  options = List.filled_by(copies.size, at => bodies_of(copies[at], headers[at]))
+  guide = readings.find_guide(options)
+  chosen = options.map(found => readings.closest(found, guide))
+  (take_chosen(copies, chosen), take_chosen(options, chosen))
+}
+
+fn bodies_of(found: Readings, header: Header?) -> Readings {
+  claim result.size == found.size
+  claim every at, reading in found { is_body_of(result[at], reading, body_start(reading, header)) }
+
+  found.map(reading => reading.body(body_start(reading, header)))
+}
+
 fn take_chosen(take copies: List<Readings>, chosen: [Size]) -> List<Fragment> {
+  require chosen.size == copies.size
+  claim result.size == chosen.size
+  claim every at, found in old copies { found.get(chosen[at]) == result[at] }
+
   var fragments = List<Fragment>()
   for at, found in take copies {
     var options: List<Fragment> = found
@@ -51,6 +87,11 @@ fn body_start(fragment: Fragment, header: Header?) -> Size {
 
 // A CR that a copy was cut after gives way to anything, even to another copy's doubtful ending.
 fn without_cut_crs(take bodies: List<Fragment>) -> List<Fragment> {
+  claim result.size == (old bodies).size
+  claim every at, body in old bodies {
+    body.bytes.starts_with(result[at].bytes) and result[at].sure_bytes() == body.sure_bytes()
+  }
+
   if bodies.all(body => body.find_cut_cr() is none) { return bodies }
 
   shortened = bodies.map(body => body.before_cut_cr())
@@ -65,6 +106,25 @@ fn without_cut_crs(take bodies: List<Fragment>) -> List<Fragment> {
 
 // Returns the joined message, or else the first try. With no copies, there's no second.
 pub fn Lineup.improve(self, take first: Rebuilt) -> Rebuilt {
+  require first.second_try is none
+
+  // Nothing that the first try saved is lost or changed, and it stands unless there's more.
+  claim result.bytes.starts_with((old first).bytes)
+  claim if result.bytes.size == (old first).bytes.size {
+    not result.is_joined() and result == Rebuilt { ..old first, second_try: result.second_try }
+  } else {
+    @is_joined_as(result)
+  }
+
+  claim if @fragments.is_empty() { result == old first }
+
+  // Copies are only joined if they match in every key field, and no difference is made up.
+  claim if result.is_joined() {
+    every name in key_fields { all_match(@headers, name) }
+  }
+
+  claim if result.second_try is some(:differs_in(name)) { not all_match(@headers, name) }
+
   if @fragments.is_empty() { return first }
 
   if first_difference(@headers) is some(name) {
@@ -78,8 +138,58 @@ pub fn Lineup.improve(self, take first: Rebuilt) -> Rebuilt {
   if is_better { joined } else { first }
 }
 
+spec fn Lineup.is_joined_as(self, rebuilt: Rebuilt) -> Bool {
+  some(:joined(join)) = rebuilt.second_try else return false
+  some(some(header)) = @headers.get(join.lead) else return false
+  size = join.body.size
+
+  // What's saved is the start of the lead: its whole header, and then the rebuilt body.
+  @fragments[join.lead].bytes.starts_with(rebuilt.bytes)
+    and header.raw.size <= rebuilt.bytes.size
+    and as_lf(rebuilt.bytes[header.raw.size..]) == join.body
+    and rebuilt.copies.size == @fragments.size
+    and @has_same_lengths(rebuilt.lengths)
+    // Nothing is guessed: no copy's body says otherwise.
+    and (every at in 0..@fragments.size { agree(@sure_body(at), join.body) })
+    // It only stops short of a body at a dispute, and a dispute is never made up.
+    and if rebuilt.is_disputed {
+      any first in @bodies {
+        any second in @bodies { differ_at(first.bytes, second.bytes, size) }
+      }
+    } else {
+      every at in 0..@fragments.size { @sure_body(at).size <= size }
+    }
+}
+
+// Every copy's lengths count, even if it's set aside, and no others do.
+spec fn Lineup.has_same_lengths(self, measured: [Length]) -> Bool {
+  (every fragment in @fragments {
+    every length in fragment.lengths {
+      any one in measured { is_same_field(one, length) }
+    }
+  })
+    and every one in measured {
+      any fragment in @fragments {
+        any length in fragment.lengths { is_same_field(one, length) }
+      }
+    }
+}
+
+spec fn is_same_field(first: Length, second: Length) -> Bool {
+  first.size == second.size and first.fits == second.fits and first.may_be_cut == second.may_be_cut
+}
+
+spec fn Lineup.sure_body(self, at: Int) -> [u8] {
+  require 0 <= at < @fragments.size
+
+  @fragments[at].sure_body(body_start(@fragments[at], @headers[at]))
+}
+
 // Returns none if every copy is set aside.
 fn Lineup.join(self) -> Rebuilt? {
+  claim if result is some(joined) { @is_joined_as(joined) }
+  claim (result is none) == @headers.all(header => header is none)
+
   lined = rebuild(@bodies)
   lead = try List.filled_by(@fragments.size, at => at).min_by(at => {
     bytes = @fragments[at].bytes[..]
@@ -92,14 +202,7 @@ fn Lineup.join(self) -> Rebuilt? {
     if other is some(own) { Role.lined_up(own.lacking_in(header)) } else { Role.set_aside }
   })
 
-  var lengths = List<Length>()
-  for at, fragment in @fragments {
-    if fragment.lengths.is_empty() { continue }
-
-    extra_bytes = @size_with_own_endings(at, lined, header, body) - body.size
-    lengths.append(fragment.lengths.map(length => Length { ..length, extra_bytes }))
-  }
-
+  lengths = @measure_lengths(lined, header, body)
   Rebuilt {
     bytes: @fragments[lead].bytes[..header.raw.size + body.size],
     is_disputed: lined.is_disputed,
@@ -113,8 +216,22 @@ fn Lineup.stored_body(self, at: Size) -> [u8] {
   @fragments[at].bytes[body_start(@fragments[at], @headers[at])..]
 }
 
-// The size of the rebuilt body with the line endings of a copy that has a length. `header` and
-// `saved` are the lead's header and what's saved of its body.
+// `header` and `saved` are the lead's header and what's saved of its body.
+fn Lineup.measure_lengths(self, lined: Rebuilt, header: Header, saved: [u8]) -> List<Length> {
+  claim @has_same_lengths(result)
+
+  var lengths = List<Length>()
+  for at, fragment in @fragments {
+    if fragment.lengths.is_empty() { continue }
+
+    extra_bytes = @size_with_own_endings(at, lined, header, saved) - saved.size
+    lengths.append(fragment.lengths.map(length => Length { ..length, extra_bytes }))
+  }
+
+  lengths
+}
+
+// The size of the rebuilt body with the line endings of a copy that has a length.
 fn Lineup.size_with_own_endings(
   self,
   at: Size,

@@ -15,6 +15,8 @@ pub data Length {
 
 // `stored` is one message as its archive has it, with its separator line.
 pub fn find_lengths(stored: [u8]) -> List<Length> {
+  claim every length in result { length.extra_bytes == 0 }
+
   // An earlier mailbox's From line may come next, and its quote would hide the header.
   var message = stored
   while message.trim_start_chars(">").starts_with("From ") or message is [' ' | '\t', ..] {

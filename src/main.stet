@@ -76,11 +76,20 @@ fn in_name_order(files: [cli.File]) -> List<Archive> {
 fn reassemble(sources: [Archive], out: Path, is_by_body: Bool) -> Report {
   // Each message is rebuilt from the copies that were read for it, and is reported as it's saved.
   claim before Report.add(_, entry, rebuilt) {
-    last archives.read_copies(entry) returned fragments and rebuilt == rebuild(fragments)
+    last archives.read_copies(entry) returned fragments
+      and last line_up(entry, is_by_body and rebuild(fragments).is_disputed) returned lineup
+      and rebuilt == lineup.improve(rebuild(fragments))
   }
 
   claim before mbox.write(message, _) {
-    last archives.read_copies(_) returned fragments and message.bytes == rebuild(fragments).bytes
+    last Report.add(_, _, rebuilt) returned _ and message.bytes == rebuilt.bytes
+  }
+
+  // The option only changes a disputed message, and never takes a byte from it.
+  claim before Report.add(_, entry, rebuilt) {
+    last archives.read_copies(entry) returned fragments
+      and rebuilt.bytes.starts_with(rebuild(fragments).bytes)
+      and (rebuilt == rebuild(fragments) or (is_by_body and rebuild(fragments).is_disputed))
   }
 
   // No message goes uncounted, and the count of incomplete ones is 0 only if there are none.
@@ -110,9 +119,17 @@ fn reassemble(sources: [Archive], out: Path, is_by_body: Bool) -> Report {
 }
 
 fn write_messages(entries: [Entry], is_by_body: Bool, add: fn([u8]) fails io.Error) -> Report {
-  // `reassemble` claims this too, and it's quicker to prove here.
+  // `reassemble` claims these too, and they're quicker to prove here.
   claim before Report.add(_, entry, rebuilt) {
-    last archives.read_copies(entry) returned fragments and rebuilt == rebuild(fragments)
+    last archives.read_copies(entry) returned fragments
+      and rebuilt.bytes.starts_with(rebuild(fragments).bytes)
+      and (rebuilt == rebuild(fragments) or (is_by_body and rebuild(fragments).is_disputed))
+  }
+
+  claim before Report.add(_, entry, rebuilt) {
+    last archives.read_copies(entry) returned fragments
+      and last line_up(entry, is_by_body and rebuild(fragments).is_disputed) returned lineup
+      and rebuilt == lineup.improve(rebuild(fragments))
   }
 
   // Each message has one turn, in order.
@@ -141,12 +158,21 @@ fn write_messages(entries: [Entry], is_by_body: Bool, add: fn([u8]) fails io.Err
 
 // The first try keeps just one reading of each copy, so a second has to read them again.
 fn line_up(entry: Entry, is_wanted: Bool) -> Lineup {
+  claim if succeeds {
+    result.fragments.size == if is_wanted { entry.places.size } else { 0 }
+  }
+
+  claim if succeeds and is_wanted {
+    last archives.read_readings(entry) returned copies
+      and every at, found in copies { found.has(result.fragments[at]) }
+  }
+
   Lineup.of(if is_wanted { archives.read_readings(entry) } else { [] })
 }
 
-// Whether the copies of each message that has been read so far make a complete one.
+// Whether each message that has been rebuilt so far is complete.
 spec fn is_all_complete() -> Bool {
-  every archives.read_copies(entry) returned fragments { is_complete(entry, rebuild(fragments)) }
+  every Report.add(_, entry, rebuilt) returned _ { is_complete(entry, rebuilt) }
 }
 
 fn refuse_to_replace(out: Path) {

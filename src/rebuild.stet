@@ -48,6 +48,8 @@ pub fn rebuild(fragments: [Fragment]) -> Rebuilt {
   claim result.copies.size == fragments.size
   claim every at, fragment in fragments { is_compared_as(fragment, result.copies[at], fragments) }
   claim every one in result.copies { agree(one, result.bytes) }
+  claim result.bytes.is_empty() or any one in result.copies { one.size >= result.bytes.size }
+  claim result.second_try is none
 
   // The message only stops short of a copy at a dispute, and a dispute is never made up.
   claim result.is_disputed
