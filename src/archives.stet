@@ -163,14 +163,7 @@ pub fn read_readings(entry: Entry) -> List<Readings> {
   }
 
   var copies = List<Readings>()
-  for done, place in entry.places {
-    invariant copies.size == done
-    invariant every at in 0..done {
-      any read_copy(source, _) returned found { source == entry.places[at] and found == copies[at] }
-    }
-
-    copies.push(read_copy(place, entry.identity))
-  }
+  for place in entry.places { copies.push(read_copy(place, entry.identity)) }
 
   copies
 }

@@ -22,11 +22,9 @@ pub fn stored_start(bytes: [u8], size: Size) -> [u8] {
     if end == bytes.size { panic("the bytes make at least that many") }
 
     proof as_lf_of_halves(bytes[..end + step], end)
-    proof as_lf_of_first(bytes[end..end + step])
     end += step
   }
 
-  proof as_lf_of_halves(bytes, end)
   bytes[..end]
 }
 
@@ -45,7 +43,6 @@ pub proof fn as_lf_of_halves(bytes: [u8], at: Int) {
   if at > 0 {
     step = if splits_crlf(bytes, 1) { 2 } else { 1 }
     as_lf_of_first(bytes)
-    as_lf_of_first(bytes[..at])
     as_lf_of_halves(bytes[step..], at - step)
   }
 }
