@@ -5,7 +5,8 @@
   the message has other copies, and none of them has those bytes.
 - **Is a copy cut off in its header, if the header's end is in doubt?** What looks like a body of F,
   Fr, Fro or From may be the next From line, and a stray line may be part of the header. Such a copy
-  is set aside only if another copy's header goes on from where its own seems to end.
+  is set aside only if another copy's header goes on from where its own seems to end. Otherwise those
+  bytes are its body, and a stray line may then end the message at a dispute.
 
 ## Rules that must always hold
 1. No byte is made up: each byte of a rebuilt message is in some copy, at the same offset.
@@ -118,7 +119,7 @@
 - The first try stands, report and all, unless the second saves all of its bytes and more.
 - Every copy's Content-Length counts for a joined message, even if the copy is set aside. It's measured
   against the rebuilt body with that copy's line endings. Past the copy's end, those are the lead's if
-  its last sure one is the same as the lead's there, and otherwise they're all like that one.
+  they've matched so far, and otherwise they're all like its last one that isn't in doubt.
 - A joined message's heading gives the saved size. Its copies' lines and its dispute count bodies
   alone, with CR LF as LF.
 - A "not kept" line names a copy's fields whose name and value the lead lacks, compared as the seven
