@@ -1,12 +1,11 @@
 # Notes
 
 ## Open questions about the spec
-- **If all copies but one are set aside, does its line say "found in no other copy"?** It does, since
-  the message has other copies, and none of them has those bytes.
-- **Is a copy cut off in its header, if the header's end is in doubt?** What looks like a body of F,
-  Fr, Fro or From may be the next From line, and a stray line may be part of the header. Such a copy
-  is set aside only if another copy's header goes on from where its own seems to end. Otherwise those
-  bytes are its body, and a stray line may then end the message at a dispute.
+- **May `--replace` replace one of the archives that the run reads?** It may not, even if that's the
+  last result, since rule 6 outranks the option. The run stops with exit code 2, whichever path or
+  link leads to that file. So adding a disk to a result, without its old archives, takes a new name.
+- **What does `--replace` do to a symbolic link?** The new archive takes the link's place, and the
+  file that it led to isn't changed. So it's saved on the link's disk, and not on that file's.
 
 ## Rules that must always hold
 1. No byte is made up: each byte of a rebuilt message is in some copy, at the same offset.
@@ -27,6 +26,9 @@
     and begins with all that's saved without it.
 12. Every copy that covers a saved byte of the body has that byte, line endings and doubtful endings
     aside.
+13. If a run with `--replace` fails or is killed, the name holds either all of the old contents or
+    the whole new archive.
+14. Without `--replace`, a file that's there when the run starts is never replaced.
 
 ## Other rules
 - A copy is compared without what its archive added. The archive's own fields are removed first, and
@@ -99,13 +101,21 @@
 - Parts are numbered as in IMAP, and an attached message is one part. A message whose parts nest
   more than 100 deep is incomplete.
 - If any archive can't be read, or doesn't begin as an mbox does, nothing is written.
-- The new archive's name has to be free when the run starts, and again before its first message is
-  written and after its last.
-- The program may write only that one file, and has no access to its folder, so it can't reserve the
-  name. A file that appears there while the archive is being synced to disk is replaced. So two runs
-  that start together with one name can both succeed, and only the later one's archive is kept.
+- Without `--replace`, the new archive's name has to be free when the run starts, and again before its
+  first message is written and after its last. If it isn't, the message mentions the option.
+- With `--replace`, at those same times, the name may also hold any regular file but one of the
+  archives, even a read-only one. A folder, a pipe or a device stops the run, as does a link to one.
+- The new archive takes nothing from the file that it replaces, not even its mode or its owner. Any
+  other hard link to that file keeps the old contents.
+- The name isn't reserved, so a file that appears there while the archive is being synced to disk is
+  replaced. So two runs that start together with one name can both succeed, and only the later one's
+  archive is kept.
 - With `--by-body`, a disputed message gets a second try, which leaves out any copy that's cut off in
   its header. If all are, the first try stands, and the report says nothing of the second.
+- A header's end is in doubt at a stray line, and at what looks like a body of F, Fr, Fro or From,
+  which may be the next From line. Such a copy is set aside only if another copy's header goes on from
+  there. Otherwise those bytes are its body, and a stray line may then end the message at a dispute.
+- If all copies but one are set aside, that one's line still says "found in no other copy".
 - The other copies must match in From, To, Cc, Date, Subject, Content-Type and
   Content-Transfer-Encoding, and "not lined up" names the first of those that differs. The names'
   case, the order of different fields and all whitespace, even between words, don't count. A field
