@@ -1,5 +1,7 @@
-// reassemble ARCHIVE... --out FILE [--by-body]
+// reassemble ARCHIVE... --out FILE [--by-body] [--replace]
 import cli
+import file_changes
+import file_details
 import io
 import system
 import extra/mbox
@@ -11,16 +13,33 @@ import ./report { Report, is_complete }
 // Rebuilds truncated messages from their copies in several mbox files.
 data Options {
   archives: Files,  // the mbox files to read
-  out: cli.File,    // the mbox file to write, which must not exist yet
+  out: cli.File,    // the mbox file to write, which must not exist yet without --replace
   by_body: Bool,    // join a disputed message's copies by their bodies, if their main fields match
+  replace: Bool,    // replace a file of that name, unless it's one of the archives
 }
 
 type Files = List<cli.File> where it.size > 0
 
 Options is cli.Cli { archives as "ARCHIVE", out as "-o --out FILE" }
 
-// The archives are never changed. The only write is one whole save, to a name that was free.
-claim never uses files except [files.read, io.save_with]
+// Where the new archive goes, and whether it may take the place of a file that's there.
+type Output { path: Path, name: Text, may_replace: Bool }
+
+// Why the new archive can't have its name.
+type NameError = taken(Text) | is_an_archive(Text)
+
+NameError is Shown {
+  fn text(self) -> LogLine {
+    match self {
+      :taken(name) => "{name}: it already exists (to replace an earlier result, use --replace)"
+      :is_an_archive(name) => "{name}: it's one of the archives to read, so it can't be replaced"
+    }
+  }
+}
+
+// The archives are never changed. The only write is one whole save, to a name that was free or with
+// --replace.
+claim never uses files except [files.read, io.save_with, save_over]
 
 claim before io.save_with(path, _, _) {
   last io.exists(path) returned false and not io.save_with called
@@ -44,7 +63,8 @@ fn main() -> u8 {
   system.private_file_modes()
   options = cli.read<Options>("reassemble") catch e { return cli.report(e) }
   sources = in_name_order(options.archives)
-  report = reassemble(sources, options.out.path(), options.by_body) catch e {
+  out = Output { path: options.out.path(), name: options.out.text(), may_replace: options.replace }
+  report = reassemble(sources, out, options.by_body) catch e {
     return io.report(2, "reassemble: {e}")
   }
 
@@ -73,7 +93,7 @@ fn in_name_order(files: [cli.File]) -> List<Archive> {
   sorted
 }
 
-fn reassemble(sources: [Archive], out: Path, is_by_body: Bool) -> Report {
+fn reassemble(sources: [Archive], out: Output, is_by_body: Bool) -> Report {
   // Each message is rebuilt from the copies that were read for it, and is reported as it's saved.
   claim before Report.add(_, entry, rebuilt) {
     last archives.read_copies(entry) returned fragments
@@ -101,18 +121,18 @@ fn reassemble(sources: [Archive], out: Path, is_by_body: Bool) -> Report {
   claim if succeeds { (result.incomplete == 0) == is_all_complete() }
 
   // It only succeeds by saving to `out`, which was still free when the last message was written.
-  claim if succeeds { io.save_with(path: out) returned _ }
+  claim if succeeds { io.save_with(path: out.path) returned _ }
   claim if succeeds {
-    after write_messages returned _ { io.exists(out) returned false }
+    after write_messages returned _ { io.exists(out.path) returned false }
   }
 
-  refuse_to_replace(out)
+  out.check_name(sources)
   entries = archives.list_messages(sources)
   var report = Report()
-  refuse_to_replace(out)  // A save would take the mode of a file that has appeared there since.
-  io.save_with(out, add => {
+  out.check_name(sources)  // A plain save would take the mode of a file that has appeared since.
+  out.save(add => {
     report = write_messages(entries, is_by_body, add)
-    refuse_to_replace(out)  // The work may have taken long enough for a file to appear there.
+    out.check_name(sources)  // The work may have taken long enough for a file to appear there.
   })
 
   report
@@ -175,8 +195,35 @@ spec fn is_all_complete() -> Bool {
   every Report.add(_, entry, rebuilt) returned _ { is_complete(entry, rebuilt) }
 }
 
-fn refuse_to_replace(out: Path) {
-  if io.exists(out) { fail io.error(out, :exists) }
+// Fails unless the name is free, or has a file that may be replaced.
+fn Output.check_name(self, sources: [Archive]) {
+  if not @may_replace {
+    if io.exists(@path) { fail NameError.taken(@name) }
+    return
+  }
+
+  for archive in sources {
+    if io.is_same_file(@path, archive.path) { fail NameError.is_an_archive(@name) }
+  }
+
+  match io.stat(@path)?.kind {
+    none | some(:file) => {}
+    some(:folder) => fail io.error(@path, :is_folder)
+    else => fail io.error(@path, :not_file)
+  }
+}
+
+// The name only changes once all that `fill` adds is on the disk.
+fn Output.save<E>(self, fill: fn(fn([u8]) fails io.Error) fails E | io.Error) {
+  if @may_replace { save_over(@path, fill) } else { io.save_with(@path, fill) }
+}
+
+// A plain save would keep the old file's mode and owner, which may let others read the mail.
+fn save_over<E>(path: Path, fill: fn(fn([u8]) fails io.Error) fails E | io.Error) {
+  private = file_changes.SaveOptions { mode: 0o600, overwrite: :anything }
+  file_details.with_parent(path, (folder, name) => {
+    file_changes.save_many(batch => batch.stage(folder, name, private, fill))
+  })
 }
 
 fn mbox_record(entry: Entry, take bytes: List<u8>) -> List<u8> {

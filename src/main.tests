@@ -463,10 +463,12 @@ test "an archive whose lines end in CR alone doesn't pass for one cut line" with
   })
 }
 
-test "no file is replaced" with scenarios {
+const name_taken = "it already exists (to replace an earlier result, use --replace)"
+
+test "no file is replaced without --replace" with scenarios {
   with_archives("{monday}To: c\n\nhi", "notes", () => {
-    expect_refusal("a -o a", "\"a\": it already exists")
-    expect_refusal("a -o b", "\"b\": it already exists")
+    expect_refusal("a -o a", "\"a\": {name_taken}")
+    expect_refusal("a -o b", "\"b\": {name_taken}")
     expect read_file("a") == "{monday}To: c\n\nhi"
     expect read_file("b") == "notes"
   })
@@ -523,6 +525,115 @@ test "two runs that name the same new archive never mix their messages" with sce
     winner = if read_file("new") == read_file("a") { 0 } else { 1 }
     expect read_file("new") == read_file(["a", "b"][winner])
     expect codes[winner] == 0
+  })
+}
+
+// ## Replacing an earlier result
+
+const whole_note = "{monday}Message-ID: <1@x>\nSubject: hi\n\nHello,\nsee you at noon.\n\n"
+const cut_note = "{monday}Message-ID: <1@x>\nSubject: hi\n\nHello,\nsee you"
+const last_result = "{monday}Message-ID: <old@x>\n\nLast week's result.\n\n"
+
+const one_complete = "\n1 message: 1 complete, 0 incomplete\n"
+
+test "the new archive takes the last result's place, and nothing of that is merged" with scenarios {
+  with_archives(cut_note, whole_note, () => {
+    write_file("new", last_result)
+    report = """
+      <1@x>: complete, 55 bytes
+        a #1: contributed 45 of its 45 bytes
+        b #1: contributed 55 of its 55 bytes, 10 found in no other copy
+      {one_complete}
+      """
+    expect run_command("a b --out new --replace") == CommandResult { stdout: report }
+    expect read_file("new") == whole_note
+
+    reread = "<1@x>: complete, 55 bytes\n  new #1: contributed 55 of its 55 bytes\n{one_complete}"
+    expect run_command("new --replace --out check") == CommandResult { stdout: reread }
+    expect read_file("check") == whole_note
+  })
+}
+
+test "the last result is kept without the option, or if an archive can't be read" with scenarios {
+  with_archives(whole_note, "Dear Ann,\n", () => {
+    write_file("new", last_result)
+    expect_refusal("a --out new", "\"new\": {name_taken}")
+    expect_refusal("a lost --out new --replace", "\"lost\": no such file or folder")
+    expect_refusal("a b --out new --replace", "\"b\": it isn't an mbox file")
+    expect read_file("new") == last_result
+
+    reread = "<old@x>: complete, 41 bytes\n  new #1: contributed 41 of its 41 bytes\n{one_complete}"
+    expect run_command("new --out check") == CommandResult { stdout: reread }
+    expect read_file("check") == last_result
+  })
+}
+
+test "an incomplete result replaces a file too, and that needn't be an mbox" with scenarios {
+  with_archives(cut_note, "", () => {
+    write_file("new", "These are notes, and not mail.\n")
+    report = """
+      <1@x>: incomplete, 45 bytes
+        a #1: contributed 45 of its 45 bytes
+        problem: it ends in the middle of a line
+        missing: the rest of part 1 (text/plain)
+
+      1 message: 0 complete, 1 incomplete
+
+      """
+    expect run_command("--replace a -o new") == CommandResult { exit_code: 1, stdout: report }
+    expect read_file("new") == "{cut_note}\n\n"
+  })
+}
+
+test "a run with --by-body replaces an empty result" with scenarios {
+  gmail = "X-GM-THRID: 7\nMessage-ID: <1@x>\nSubject: hi\n\nHello,\nsee you at noon.\n"
+  files: List<(Text, Text)> = [("gmail", archive_of([gmail])), ("server", cut_note), ("new", "")]
+  report = """
+    <1@x>: complete, 69 bytes
+      gmail #1: contributed 24 of its 24 body bytes, 10 found in no other copy
+      server #1: contributed 14 of its 14 body bytes
+      lined up by body, with the header and line endings of gmail #1
+    {one_complete}
+    """
+  expect_joined(files, "gmail server --by-body --replace -o new", 0, report, [gmail])
+}
+
+test "a folder isn't replaced" with scenarios {
+  out = each("new", "new/")
+  with_archives(whole_note, "", () => {
+    write_file("new/keep", "mine\n")
+    expect_refusal("a --out {out} --replace", "\"{out}\": it's a folder")
+    expect read_file("new/keep") == "mine\n"
+  })
+}
+
+const is_an_archive = "it's one of the archives to read, so it can't be replaced"
+
+test "an archive isn't replaced, whichever name it goes by" with scenarios {
+  names = ["b", "./b", "soft", "hard"]
+  input = names[each(0..4)]
+  out = names[each(0..4)]
+  with_archives(whole_note, cut_note, () => {
+    main_host().run_function(() => {
+      file_details.make_symlink("b", "soft")
+      file_details.make_hard_link("b", "hard")
+    })
+
+    expect_refusal("a {input} -o {out} --replace", "\"{out}\": {is_an_archive}")
+    for name in ["b", "soft", "hard"] {
+      expect main_host().run_function(() => io.read_text("./{name}")) == cut_note
+    }
+  })
+}
+
+test "only its owner can read the new archive, whoever could read the old one" with scenarios {
+  mode = each(0o666, 0o644, 0o444)
+  with_archives(whole_note, "", () => {
+    write_file("new", last_result)
+    main_host().run_function(() => file_details.chmod("new", mode))
+    expect run_command("a -o new --replace").exit_code == 0
+    expect read_file("new") == whole_note
+    expect mode_of("new") == 0o600
   })
 }
 
