@@ -500,8 +500,7 @@ test "every file that a run makes is private, even while it's being written" wit
     wait(1s)
 
     remove_file("new")
-    drafts =
-      main_host().edit_disk(disk => disk.files.keys()).filter(name => name is not ("a" | "b"))
+    drafts = draft_names()
     for name in drafts { expect mode_of("./{name}") == 0o600 }
     expect drafts.size == if is_name_taken { 0 } else { 1 }
 
@@ -634,6 +633,92 @@ test "only its owner can read the new archive, whoever could read the old one" w
     expect run_command("a -o new --replace").exit_code == 0
     expect read_file("new") == whole_note
     expect mode_of("new") == 0o600
+  })
+}
+
+test "a replacement is private while it's written, and the old file is as it was" with scenarios {
+  with_archives(whole_note, "", () => {
+    write_file("new", last_result)
+    main_host().run_function(() => file_details.chmod("new", 0o644))
+    process = start_held_run("a b -o new --replace")
+    expect draft_names().map(name => mode_of("./{name}")) == [0o600]
+    expect read_file("new") == last_result and mode_of("new") == 0o644
+
+    // An archive changes under the run, which fails with its draft begun.
+    write_file("a", "")
+    set_disk_fault(:ok)
+    expect process.wait_for_exit(1m) == 2
+    expect read_file("new") == last_result and mode_of("new") == 0o644
+    expect draft_names().is_empty()
+  })
+}
+
+test "a file that takes the name during a run is only replaced with the option" with scenarios {
+  may_replace = each(false, true)
+  with_archives(whole_note, "", () => {
+    process = start_held_run(if may_replace { "a b -o new --replace" } else { "a b -o new" })
+    write_file("new", last_result)
+    set_disk_fault(:ok)
+    expect process.wait_for_exit(1m) == if may_replace { 0 } else { 2 }
+    expect read_file("new") == if may_replace { whole_note } else { last_result }
+  })
+}
+
+// Starts a run that reads a and b, and holds it up as it fetches a's message to write it.
+fn start_held_run(command: Str) -> scenarios.HostProcess {
+  set_disk_fault(:stalled("b"))
+  process = start_command(command)
+  wait(1s)
+  set_disk_fault(:stalled("a"))
+  wait(1s)
+  process
+}
+
+fn draft_names() -> List<Text> {
+  main_host().edit_disk(disk => disk.files.keys()).filter(name => name is not ("a" | "b" | "new"))
+}
+
+test "a full or failing disk leaves the last result" with scenarios {
+  is_full = each(false, true)
+  with_archives(whole_note, "", () => {
+    write_file("new", last_result)
+    set_disk_fault(if is_full { :full } else { :error })
+    result = run_command("a -o new --replace")
+    expect result.exit_code == 2 and result.stdout == ""
+    set_disk_fault(:ok)
+    expect read_file("new") == last_result
+  })
+}
+
+test "whatever fails, the name has all that it had or the whole new archive" with scenarios {
+  is_name_taken = each(false, true)
+  with_archives(cut_note, whole_note, () => {
+    if is_name_taken { write_file("new", last_result) }
+    check_all_or_nothing("a b -o new --replace")
+  })
+}
+
+test "two runs that replace the same file never mix their messages" with scenarios {
+  with_archives("{monday}To: a\n\none\n\n", "{monday}To: b\n\ntwo\n\n", () => {
+    write_file("new", last_result)
+    set_disk_fault(:slow(1s))
+    first = start_command("a -o new --replace")
+    second = start_command("b -o new --replace")
+    expect [first.wait_for_exit(1m), second.wait_for_exit(1m)] == [0, 0]
+    expect read_file("new") == read_file("a") or read_file("new") == read_file("b")
+  })
+}
+
+test "with --replace, a run ends as it would for a free name" (
+  a: List<Piece>,
+  b: List<Piece>,
+  earlier: Text?,
+) with scenarios {
+  texts = [a, b].map(pieces => monday + pieces.map(piece => piece.text).join(""))
+  with_archives(texts[0], texts[1], () => {
+    if earlier is some(contents) { write_file("new", contents) }
+    expect run_command("a b -o new --replace") == run_command("a b -o free")
+    expect read_file("new") == (read_file("free") else panic("it's saved"))
   })
 }
 
