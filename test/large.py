@@ -1,7 +1,8 @@
 #!/usr/bin/env python3
 # Rebuilds many messages and one large one from three archives, each of which has a third of them
 # whole and the rest cut at random. Then does it again by body, as if three different programs had
-# stored them. The arguments can set the count, and the large one's megabytes.
+# stored them, and replaces the first result. The arguments can set the count, and the large one's
+# megabytes.
 import base64
 import os
 import random
@@ -46,10 +47,9 @@ def check(store, spare, *options):
     report = subprocess.run(command, stdout=subprocess.PIPE, check=True, text=True).stdout
     assert report.endswith(f"{count:,} messages: {count:,} complete, 0 incomplete\n")
     subprocess.run(["cmp", "all", "new"], check=True)
-    os.remove("new")
 
 
 check(lambda _, text: text, 0)
 
 # A copy that only lacks its line ending is as long as the whole one, so it could be the lead.
-check(stored_by, len(b"\r\n"), "--by-body")
+check(stored_by, len(b"\r\n"), "--by-body", "--replace")

@@ -43,3 +43,44 @@ dd if=/dev/null of=zeroed.mbox bs=1000000 seek=500 2> /dev/null
 expect_exit 0 zeroed.mbox whole.mbox -o fourth.mbox
 grep -qxF 'reassemble: zeroed.mbox ends in zero bytes, which are left out' err
 cmp whole.mbox fourth.mbox
+
+# A readable result is replaced by a private one, and the old file's other name keeps it.
+ln elsewhere/second.mbox kept.mbox
+chmod 644 kept.mbox
+expect_exit 1 cut.mbox -o elsewhere/second.mbox --replace
+cmp first.mbox elsewhere/second.mbox
+cmp whole.mbox kept.mbox
+ls -l elsewhere/second.mbox | grep -q '^-rw-------'
+ls -l kept.mbox | grep -q '^-rw-r--r--'
+[ "$(ls -A elsewhere)" = second.mbox ]
+
+# An archive is never replaced, however its name is spelled.
+cp cut.mbox before.mbox
+for name in cut.mbox "$PWD/cut.mbox" elsewhere/../cut.mbox link.mbox; do
+  expect_exit 2 cut.mbox whole.mbox -o "$name" --replace
+  grep -qF 'one of the archives' err
+done
+
+# Nor is anything that isn't a regular file, or a link to it.
+ln -s elsewhere folder_link
+ln -s /dev/null device_link
+for name in elsewhere folder_link pipe device_link; do
+  expect_exit 2 whole.mbox -o "$name" --replace
+done
+[ -d elsewhere ]
+[ -L folder_link ]
+[ -p pipe ]
+[ -L device_link ]
+
+# Any other link gives way, and what it led to is left alone.
+ln -s nowhere.mbox dangling.mbox
+for name in link.mbox dangling.mbox; do
+  expect_exit 0 whole.mbox -o "$name" --replace
+  [ ! -L "$name" ]
+  cmp whole.mbox "$name"
+done
+cmp before.mbox cut.mbox
+[ ! -e nowhere.mbox ]
+
+expect_exit 0 --help
+grep -q '^  --replace ' out
