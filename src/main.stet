@@ -42,7 +42,18 @@ NameError is Shown {
 claim never uses files except [files.read, io.save_with, save_over]
 
 claim before io.save_with(path, _, _) {
-  last io.exists(path) returned false and not io.save_with called
+  last io.exists(path) returned false and not io.save_with called and not save_over called
+}
+
+claim before save_over(_, _) { not io.save_with called and not save_over called }
+
+// A file is only replaced if the command line asks for that, and if it's none of the archives.
+claim before save_over(path, _) {
+  last cli.read<Options> returned options
+    and options.replace
+    and path == options.out.path()
+    and last in_name_order(options.archives) returned sources
+    and every archive in sources { io.is_same_file(path, archive.path) returned false }
 }
 
 fn main() -> u8 {
@@ -120,9 +131,12 @@ fn reassemble(sources: [Archive], out: Output, is_by_body: Bool) -> Report {
 
   claim if succeeds { (result.incomplete == 0) == is_all_complete() }
 
-  // It only succeeds by saving to `out`, which was still free when the last message was written.
-  claim if succeeds { io.save_with(path: out.path) returned _ }
-  claim if succeeds {
+  // It only succeeds by saving to `out`. Without --replace, that was free before any archive was
+  // read, and still was when the last message was written.
+  claim if succeeds and out.may_replace { save_over(path: out.path) returned _ }
+  claim if succeeds and not out.may_replace { io.save_with(path: out.path) returned _ }
+  claim before archives.list_messages(_) { out.may_replace or io.exists(out.path) returned false }
+  claim if succeeds and not out.may_replace {
     after write_messages returned _ { io.exists(out.path) returned false }
   }
 
@@ -197,6 +211,10 @@ spec fn is_all_complete() -> Bool {
 
 // Fails unless the name is free, or has a file that may be replaced.
 fn Output.check_name(self, sources: [Archive]) {
+  claim if succeeds and @may_replace {
+    every archive in sources { io.is_same_file(@path, archive.path) returned false }
+  }
+
   if not @may_replace {
     if io.exists(@path) { fail NameError.taken(@name) }
     return
@@ -220,6 +238,15 @@ fn Output.save<E>(self, fill: fn(fn([u8]) fails io.Error) fails E | io.Error) {
 
 // A plain save would keep the old file's mode and owner, which may let others read the mail.
 fn save_over<E>(path: Path, fill: fn(fn([u8]) fails io.Error) fails E | io.Error) {
+  claim never uses files except [
+    file_details.with_parent,
+    file_changes.save_many,
+    file_changes.SaveBatch.stage,
+    fill,
+  ]
+  claim before file_details.with_parent(place, _) { place == path }
+  claim file_changes.SaveBatch.stage.calls.size <= 1 except [fill]
+
   private = file_changes.SaveOptions { mode: 0o600, overwrite: :anything }
   file_details.with_parent(path, (folder, name) => {
     file_changes.save_many(batch => batch.stage(folder, name, private, fill))
