@@ -118,3 +118,104 @@ These you've settled already, and they still lose mail or call it complete:
   falls after a group of four letters.
 - A sent and a received copy, both whole, save 0 bytes without `--by-body`.
 - `Grade:\n\nF\n` gives way to another copy's `Grade:\n\nA\n`, which is called complete.
+
+## 2027-01-07, second review, of 9cb7b4f
+The program is the same as above, so those bugs stand, and I looked elsewhere. I ran it on about
+100,000 generated sets of archives, many with mail pasted or attached three deep, or with mail straight
+after each cut. Another 60,000 sets of jumbled separators, lengths and fields never stopped or hung a
+run. By hand I tried long chains of cuts, a folder's own data, zeros in mid-archive and what a killed
+run leaves. I found nothing wrong with a 4.5 GB message, 5,000 archives, names that aren't UTF-8, a
+limit on file size, or a closed or full standard output or error.
+
+The inputs are written as above, with the same `{F}`, `{ONE}`, `{TWO}` and `{CUT}`.
+
+### Bugs, worst first
+**1. A whole message with two others pasted into it is broken up, and one of those gains its text.** No
+archive is damaged. `a` is stored as mutt does it, unquoted and with a Content-Length that fits.
+
+    {MP}    Message-ID: <3@x>\nContent-Type: multipart/mixed; boundary=b\n\n--b\n\nthree\n--b--\n
+    {BODY}  Look:\n\n{F}{MP}\n{F}{TWO}\nBye.\n
+    a       {F}Message-ID: <9@x>\nContent-Length: 200\n\n{BODY}\n
+
+- Right: one message, saved whole. README.md says that a whole message with another pasted into it may
+  give a false alarm, but "is saved just the same". That's what happens with `{ONE}` in place of `{MP}`.
+- Seen: no warning. `<9@x>` is saved up to `Look:\n\n`, and is said to be shorter than its
+  Content-Length. `<3@x>` and `<2@x>` are called complete messages, and `<2@x>` ends in
+  `Second.\n\nBye.\n`. The exit code is 1.
+- Add `b` as `{F}{TWO}\n` and then a whole, quoted copy of `<9@x>` with no length. Now all three are
+  complete and the exit code is 0, but the real `<2@x>` has gained `\nBye.\n`. It has 46 bytes, where
+  `b` alone gives 40.
+- It also happens with `{CUT}\n` in place of `{MP}` and the length to match, if the archive has `{ONE}`
+  as well. So quoting just the start of an earlier message is enough.
+
+**2. A copy that lacks only its last line ending, with mail straight after it, spoils a whole copy.**
+`cat` makes such an archive from a file that doesn't end in a line ending.
+
+    a  {F}Message-ID: <1@x>\nSubject: hi\n\nHello,\nsee you at noon.{F}{TWO}\n
+    b  {F}{ONE}\n
+
+- Right: both messages are complete, as they are if `a` also lacks the full stop. README.md says that
+  a cut copy takes nothing from a whole one, "at whichever byte it's cut".
+- Seen: `<1@x>: incomplete, 128 bytes`, which has `noon.From a@x …` and all of `{TWO}` in it. `<2@x>`
+  isn't in the report. There's a warning, and the exit code is 1. It's the same with `--by-body`, with
+  a cut between CR and LF, and when `b` has a Content-Length that fits.
+
+**3. A run deletes one of its own archives, if that's what a killed run left.** A keeper might well try
+to salvage that file, since it's an mbox of rebuilt mail.
+
+    tmp/main big -o new                 (kill it during the save)
+    tmp/main .new.*.saving~ b -o new
+
+- Right: the archive is read, or the run is refused, and the file stays. Rule 6 in NOTES.md says that
+  my archives are never changed, and TICKET.md that a run that exits with 2 changes no file. README.md
+  does say that the next save removes such a file, but this run saves nothing.
+- Seen: `".new.….saving~": it has changed since it was read`, and exit code 2. That file, of 41 MB, is
+  gone, and there's no `new`. It's the same with `--replace`.
+
+**4. A whole message is dropped, with exit code 0, if it follows a cut in a folder's own data.**
+
+    a  {F}Subject: FOLDER INTERNAL DATA\nMessage-ID: <fd@x>\nX-IMAP: 1 2\n\nThis te{F}{ONE}\n
+
+- Right: `<1@x>` is saved, as it is if `\n` follows the cut. Or else, as NOTES.md says of a copy that
+  gets this warning, the two stay joined and are incomplete, with exit code 1.
+- Seen: `0 messages`, an empty new archive and exit code 0. The only sign is the warning that `a #1`
+  may have another message inside it.
+
+**5. It takes minutes when two small archives are cut in turn.** Both have the messages `<0@x>`, `<1@x>`
+and so on, each like `{ONE}`. `a` has each even one cut as `{CUT}` is, and `b` each odd one. The next
+From line comes straight after each cut, and the whole ones are followed by `\n`.
+
+- Right: under a second. With `\n\n` after each cut, 2,000 messages take 0.05 s. README.md says that
+  finding hidden messages takes "another pass".
+- Seen: 1,000 messages took 13 s, 2,000 took 54 s, and 4,000 (0.7 MB in all) took 251 s. All were called
+  complete. Strict turns are the worst case: with the cut archive chosen at random, 100,000 took 23 s.
+
+**6. Mail that follows a cut in a From line is saved with a garbled sender.**
+
+    a  {F}{ONE}\nFrom b@y Mon Ja{F}{TWO}\n
+
+- Right: `<2@x>` is from `a@x`. And there's a warning that a message was lost, as there is when the
+  archive stops at that cut.
+- Seen: it's saved under `From b@y_Mon_JaFrom_a@x`, with no warning and exit code 0.
+
+### For the owner to decide
+README.md or NOTES.md allows each of these, or says nothing of it. I tried them, and each could hurt a
+user.
+
+1. **Should a block of zeros in mid-archive get a warning?** That's what a rescued disk often has. With
+   512 zeros in place of some of a Base64 attachment, the message is complete, with exit code 0. If
+   the zeros cover the next message's From line and header, two plain messages become one complete
+   one. And if another archive has the message whole, it's cut at the zeros.
+2. **Should a whole copy show that a From line is a cut copy's own?** Take a multipart message with
+   `{F}{ONE}` attached, stored as mutt does it, and cut it in a later part. Let `b` have both messages
+   whole. The real `<1@x>` then gains `--c\n\nsecond\n` and is called complete, with exit code 0. A
+   whole copy is broken up too, if its archive is cut in the next From line's first four letters.
+3. **Should a ">From " line be read both ways when there's no Content-Length?** Some programs only
+   quote a bare "From ". So a message's own `>From Ann` is stored as that by them, and as `>>From Ann`
+   by others. Two such whole copies are disputed at that line, and the rest of the message is lost.
+4. **Should a message that's just an attached message be checked as that one would be?** A body of
+   `QUJDR\n` in Base64 is reported as cut. Put `Content-Type: message/rfc822\n\n` before its
+   Content-Transfer-Encoding field, and it's complete.
+5. **Should other stand-in dates count as none, as 1970 does?** A copy under
+   `From - Mon Jan  1 00:00:00 1965` is the earliest, so its date and sender replace another copy's
+   real ones.
