@@ -722,6 +722,26 @@ test "with --replace, a run ends as it would for a free name" (
   })
 }
 
+// ## What a killed run leaves
+
+const other_note = "{monday}Message-ID: <2@x>\nSubject: two\n\nSecond.\n\n"
+
+test "a killed run's draft is refused as an archive, unless --out is another" with scenarios {
+  draft = ".new.2138d5192571b731.saving~"
+  with_archives("", other_note, () => {
+    write_file(draft, whole_note)
+    expect_refusal(
+      "{draft} b --out new",
+      "\"{draft}\": saving to that --out would remove it, so rename it first",
+    )
+    expect read_file(draft) == whole_note and read_file("new") is none
+
+    expect run_command("{draft} b --out other").exit_code == 0
+    expect read_file("other") == whole_note + other_note
+    expect read_file(draft) == whole_note
+  })
+}
+
 // ## Joining by body
 
 fn crlf(text: Str) -> Text { text.replace("\n", "\r\n") }
