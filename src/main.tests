@@ -742,6 +742,51 @@ test "a killed run's draft is refused as an archive, unless --out is another" wi
   })
 }
 
+fn all_files() -> Map<Text, List<u8>> { main_host().edit_disk(disk => copy disk.files) }
+
+// Kills a run in its save, and returns the file that it left, with mail put in it.
+fn leave_draft(out: Str) -> Text {
+  before = all_files()
+  process = start_held_run("a b -o {out}")
+  process.signal(:kill)
+  _ = process.wait_for_exit(1m)
+  set_disk_fault(:ok)
+
+  [draft] = all_files().keys().filter(name => not before.has(name)) else panic("it leaves one")
+  write_file(draft, other_note)
+  draft
+}
+
+// Some of these differ only in their folder, their case or their ending, and one is too long for a
+// draft's name to have all of it.
+fn output_names() -> List<Text> { ["new", "NEW", "new.x", "ne", "d/new", "é".repeat(120)] }
+
+test "no run changes an archive, whatever an earlier one left and however that's named"
+    with scenarios {
+  earlier = each(output_names())
+  option = each("", " --replace")
+  with_archives(whole_note, "", () => {
+    write_file("d/keep", "")
+    draft = leave_draft(earlier)
+    main_host().run_function(() => file_details.make_symlink(system.any_path(draft), "link"))
+
+    for out in output_names() {
+      for input in ["{draft}", "d/../{draft}", "link"] {
+        before = all_files()
+        result = run_command("a {input} -o ./{out}{option}")
+        if out == earlier {
+          expect result.exit_code == 2 and result.stderr.contains("rename")
+        } else {
+          expect result.exit_code == 0 and read_file(out) == whole_note + other_note
+          remove_file(out)
+        }
+
+        expect all_files() == before
+      }
+    }
+  })
+}
+
 // ## Joining by body
 
 fn crlf(text: Str) -> Text { text.replace("\n", "\r\n") }
