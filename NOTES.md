@@ -16,7 +16,7 @@
    rebuilt message is at least as long as the longest.
 4. The order in which the archives are listed makes no difference.
 5. A message is called complete only when parsing it reports no problems.
-6. My archives are never changed, and the new one appears whole or not at all.
+6. No run changes or removes one of my archives, and the new one appears whole or not at all.
 7. A message that shows a cut or a dispute has a "missing:" line, and a complete one has none.
 8. A message that its Content-Length shows to be cut, or that may hide another, is never called
    complete.
@@ -107,6 +107,9 @@
   archives, even a read-only one. A folder, a pipe or a device stops the run, as does a link to one.
 - The new archive takes nothing from the file that it replaces, not even its mode or its owner. Any
   other hard link to that file keeps the old contents.
+- A save removes the hidden `.NAME.….saving~` file that a killed run left beside `--out`. So if an
+  archive is such a file, or a symbolic link to one, the run stops before any file changes, with exit
+  code 2, and says to rename it. With another `--out`, it's read as any archive is.
 - The name isn't reserved, so a file that appears there while the archive is being synced to disk is
   replaced. So two runs that start together with one name can both succeed, and only the later one's
   archive is kept.

@@ -6,6 +6,7 @@ import io
 import system
 import extra/mbox
 import ./archives { Archive, Entry }
+import ./drafts { is_draft_of }
 import ./joins { Lineup }
 import ./rebuild { Rebuilt, rebuild }
 import ./report { Report, is_complete }
@@ -23,16 +24,17 @@ type Files = List<cli.File> where it.size > 0
 Options is cli.Cli { archives as "ARCHIVE", out as "-o --out FILE" }
 
 // Where the new archive goes, and whether it may take the place of a file that's there.
-type Output { path: Path, name: Text, may_replace: Bool }
+type Output { path: Path, file: cli.File, may_replace: Bool }
 
 // Why the new archive can't have its name.
-type NameError = taken(Text) | is_an_archive(Text)
+type NameError = taken(Text) | is_an_archive(Text) | would_remove(Text)
 
 NameError is Shown {
   fn text(self) -> LogLine {
     match self {
       :taken(name) => "{name}: it already exists (to replace an earlier result, use --replace)"
       :is_an_archive(name) => "{name}: it's one of the archives to read, so it can't be replaced"
+      :would_remove(name) => "{name}: saving to that --out would remove it, so rename it first"
     }
   }
 }
@@ -56,6 +58,17 @@ claim before save_over(path, _) {
     and every archive in sources { io.is_same_file(path, archive.path) returned false }
 }
 
+// Nor does a save begin until no archive has been found to be a draft that it would remove.
+claim before io.save_with(path, _, _) { spares_archives(path) }
+claim before save_over(path, _) { spares_archives(path) }
+
+spec fn spares_archives(path: Path) -> Bool {
+  last cli.read<Options> returned options
+    and path == options.out.path()
+    and last in_name_order(options.archives) returned sources
+    and every archive in sources { is_draft_of(archive.path, options.out) returned false }
+}
+
 fn main() -> u8 {
   // The exit code tells the truth about the report, and it's that report that's printed.
   claim every reassemble(_, _, _) returned report {
@@ -74,7 +87,7 @@ fn main() -> u8 {
   system.private_file_modes()
   options = cli.read<Options>("reassemble") catch e { return cli.report(e) }
   sources = in_name_order(options.archives)
-  out = Output { path: options.out.path(), name: options.out.text(), may_replace: options.replace }
+  out = Output { path: options.out.path(), file: options.out, may_replace: options.replace }
   report = reassemble(sources, out, options.by_body) catch e {
     return io.report(2, "reassemble: {e}")
   }
@@ -209,19 +222,28 @@ spec fn is_all_complete() -> Bool {
   every Report.add(_, entry, rebuilt) returned _ { is_complete(entry, rebuilt) }
 }
 
-// Fails unless the name is free, or has a file that may be replaced.
+// Fails unless the name is free, or has a file that may be replaced. Nor may an archive be a draft
+// that an earlier save to that name left.
 fn Output.check_name(self, sources: [Archive]) {
+  claim if succeeds {
+    every archive in sources { is_draft_of(archive.path, @file) returned false }
+  }
+
   claim if succeeds and @may_replace {
     every archive in sources { io.is_same_file(@path, archive.path) returned false }
   }
 
+  for archive in sources {
+    if is_draft_of(archive.path, @file) { fail NameError.would_remove(archive.name) }
+  }
+
   if not @may_replace {
-    if io.exists(@path) { fail NameError.taken(@name) }
+    if io.exists(@path) { fail NameError.taken(@file.text()) }
     return
   }
 
   for archive in sources {
-    if io.is_same_file(@path, archive.path) { fail NameError.is_an_archive(@name) }
+    if io.is_same_file(@path, archive.path) { fail NameError.is_an_archive(@file.text()) }
   }
 
   match io.stat(@path)?.kind {

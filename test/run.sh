@@ -82,5 +82,19 @@ done
 cmp before.mbox cut.mbox
 [ ! -e nowhere.mbox ]
 
+# A killed run's draft is only read if the save wouldn't remove it. Nothing else is said about it.
+draft=.fifth.mbox.0123456789abcdef.saving~
+cp whole.mbox "elsewhere/$draft"
+ln -s "elsewhere/$draft" draft_link
+for name in "elsewhere/$draft" draft_link; do
+  expect_exit 2 "$name" -o "$PWD/elsewhere/fifth.mbox"
+  grep -qF 'rename it' err
+  for other in fifth.mbox elsewhere/fifth; do
+    expect_exit 0 "$name" -o "$other" --replace
+    [ ! -s err ]
+  done
+done
+cmp whole.mbox "elsewhere/$draft"
+
 expect_exit 0 --help
 grep -q '^  --replace ' out
