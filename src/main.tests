@@ -1576,3 +1576,47 @@ test "damage never stops a run with the option, or changes an undisputed message
     }
   })
 }
+
+// ## Mail inside mail
+
+const sent = "From a@x Mon Jan  6 09:00:00 2020\n"
+const noon_mail = "Message-ID: <1@x>\nSubject: hi\n\nHello,\nsee you at noon.\n"
+const second_mail = "Message-ID: <2@x>\nSubject: two\n\nSecond.\n"
+
+const parts_mail =
+  "Message-ID: <3@x>\nContent-Type: multipart/mixed; boundary=b\n\n--b\n\nthree\n--b--\n"
+
+fn hiding_warning(name: Str) -> Text {
+  "reassemble: {name} may be a cut message with another inside it\n"
+}
+
+// Returns the messages of the archive `new`, and removes it.
+fn take_saved() -> List<Text> {
+  saved = mbox.parse(read_file("new") else panic("it's saved"))
+  remove_file("new")
+  saved.map(message => message.bytes.utf8_lossy())
+}
+
+test "a whole message with two others pasted into it is saved whole" with scenarios {
+  body = "Look:\n\n{sent}{parts_mail}\n{sent}{second_mail}\nBye.\n"
+  report = """
+    <2@x>: complete, 40 bytes
+      b #1: contributed 40 of its 40 bytes
+
+    <9@x>: incomplete, 219 bytes
+      a #1: contributed 219 of its 219 bytes
+      problem: it may be a cut message with another inside it
+
+    2 messages: 1 complete, 1 incomplete
+
+    """
+  with_archives(
+    "{sent}Message-ID: <9@x>\nContent-Length: 200\n\n{body}\n",
+    "{sent}{second_mail}\n",
+    () => {
+      expect run_command("a b --out new")
+        == CommandResult { exit_code: 1, stdout: report, stderr: hiding_warning("a #1") }
+      expect take_saved() == [second_mail, "Message-ID: <9@x>\n\n{body}"]
+    },
+  )
+}
