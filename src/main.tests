@@ -1620,3 +1620,98 @@ test "a whole message with two others pasted into it is saved whole" with scenar
     },
   )
 }
+
+// What someone may paste into a message, after a From line.
+table Paste    | text: Str {
+  plain        | second_mail
+  with_parts   | parts_mail
+  cut          | "Message-ID: <1@x>\nSubject: hi\n\nHello,\nsee you\n"
+  cut_in_parts | "Message-ID: <4@x>\nContent-Type: multipart/mixed; boundary=d\n\n--d\n\nfo\n"
+  with_length  | "Message-ID: <5@x>\nContent-Length: 5\n\nfive\n"
+  patch        | "Subject: [PATCH]\n\n>From me\n"
+}
+
+table Lead | text: Str {
+  nothing  | ""
+  words    | "Look:\n\n"
+  mid_line | "mail = "
+}
+
+// Where a message has what's pasted into it.
+table Frame | header: Str | before: Str | after: Str {
+  plain     | ""          | ""          | "Bye.\n"
+  part      | "Content-Type: multipart/mixed; boundary=c\n" | "--c\n\n" | "--c\n\nBye.\n--c--\n"
+  epilogue  | "Content-Type: multipart/mixed; boundary=c\n" | "--c\n\nHi.\n--c--\nAlso:\n" | "Bye.\n"
+}
+
+type Pastes = List<(Lead, Paste)> where it.size <= 4
+
+// The message <9@x>.
+type Forward { pastes: Pastes, frame: Frame = :plain, is_crlf: Bool = false }
+
+fn Forward.ended(self, text: Str) -> Text {
+  if @is_crlf { crlf(text) } else { text }
+}
+
+fn Forward.body(self) -> Text {
+  pasted = @pastes.map(((lead, paste)) => "{lead.text}{sent}{paste.text}")
+  @ended("{@frame.before}{pasted.join("")}{@frame.after}")
+}
+
+fn Forward.message(self) -> Text { @ended("Message-ID: <9@x>\n{@frame.header}\n") + @body() }
+
+// As mutt stores it, with no quoting and a length that fits.
+fn Forward.unquoted(self) -> Text {
+  header = "{monday}Message-ID: <9@x>\n{@frame.header}Content-Length: {@body().size}\n\n"
+  @ended(header) + @body() + @ended("\n")
+}
+
+fn Forward.quoted(self) -> Text {
+  quoted = @message().replace("\n>From ", "\n>>From ").replace("\nFrom ", "\n>From ")
+  @ended(monday) + quoted + @ended("\n")
+}
+
+// Quoting does nothing for a From line in mid-line, so only a length shows that such a copy is
+// whole.
+fn Forward.can_be_quoted(self) -> Bool { @pastes.all(((lead, _)) => lead is not :mid_line) }
+
+// Messages that may be pasted, as their own archive has them.
+fn Forward.originals(self) -> List<Text> {
+  [noon_mail, second_mail, parts_mail].map(message => @ended(message))
+}
+
+fn Forward.archive_of_originals(self) -> Text {
+  @originals().map(message => @ended(sent) + message + @ended("\n")).join("")
+}
+
+test "a whole message is saved whole whatever is pasted into it, and gives nothing to another" (
+  forward: Forward,
+  has_quoted_copy: Bool,
+) with scenarios {
+  var others = forward.archive_of_originals()
+  if has_quoted_copy and forward.can_be_quoted() { others.add(forward.quoted()) }
+  with_archives(forward.unquoted(), others, () => {
+    result = run_command("a b -o new")
+    expect take_saved() == forward.originals() + [forward.message()]
+
+    // At worst there's a false alarm.
+    expect result.stdout.count("  problem: ") == result.stdout.count(hiding_problem)
+    expect result.stdout.contains(hiding_problem) == result.stderr.contains(hiding_warning("a #1"))
+  })
+}
+
+// The other copy's archive may stop at the cut, or go on straight after it.
+test "wherever another copy is cut, it's no sign that a whole one was" with scenarios {
+  forward = Forward { pastes: [(:nothing, :with_parts), (:words, :cut)], frame: each(Frame.all) }
+  next = each("", "{tuesday}Message-ID: <10@x>\n\nLater.\n\n")
+  quoted = forward.quoted().replace("<9@x>\n", "<9@x>\nStatus: RO\n")
+  with_archives(forward.unquoted(), "", () => {
+    for size in quoted.cut('>').0.size + 1..quoted.trim_end().size {
+      if next != "" and quoted[..size].ends_with("\n>") { continue }  // That makes a quoted line.
+
+      write_file("b", "{quoted[..size]}{next}")
+      _ = run_command("a b -o new")
+      expect take_saved()[0] == forward.message()
+    }
+  })
+}
