@@ -82,6 +82,9 @@
   another copy goes on differently there, or if a Message-ID follows it and the cut copy's closing
   boundary doesn't. Otherwise it stays in the body. If the copy has no parts and a Message-ID
   follows, there's a warning on standard error.
+- In a copy whose length fits, only its own other copies and its own boundary are such signs. A
+  message inside it is none, even one that has parts or looks cut. Nor is a closing boundary that has
+  more text after it. With no such length, mail that's pasted in mid-line may be split off.
 - A message with any copy that gets that warning is incomplete, and the two stay joined. That's the
   last of its problems, and alone it adds no "missing:" line.
 - A separator in mid-line only counts if it has a date, a Message-ID follows, and there's more than

@@ -116,17 +116,15 @@ fn Listing.add(edit self, take place: Place, take stored: mbox.Message) {
 
 // Returns whether there were any.
 fn Listing.add_hidden_messages(edit self, edit breaks: Breaks) -> Bool {
-  var has_found = false
+  var found = List<(Place, Size)>(), in_fitting = List<(Place, Size)>()
   for (place, suspect) in @suspects {
     hidden = separators.find_hidden(read_stored(place), identity => {
       entry = @entries.get(identity) else return []
       entry.places.map(other => read_copy(other, identity))
     })
 
-    for start in hidden.starts {
-      breaks.get_or_insert(place.archive.name, []).push(place.start + start)
-      has_found = true
-    }
+    for start in hidden.starts { found.push((place, start)) }
+    if hidden.start_in_fitting is some(start) { in_fitting.push((place, start)) }
 
     if hidden.may_be_more {
       @warnings.push("{place.name()} may be a cut message with another inside it")
@@ -136,7 +134,14 @@ fn Listing.add_hidden_messages(edit self, edit breaks: Breaks) -> Bool {
     }
   }
 
-  has_found
+  // A copy whose length fits is split last, since another only seems to differ from it while that
+  // one still has later mail joined to it.
+  if found.is_empty() { found = in_fitting }
+  for (place, start) in found {
+    breaks.get_or_insert(place.archive.name, []).push(place.start + start)
+  }
+
+  not found.is_empty()
 }
 
 pub fn Place.name(self) -> Text { "{@archive.name} #{@number}" }

@@ -29,6 +29,16 @@ pub fn read(stored: [u8]) -> Readings? {
   readings
 }
 
+// Reads `stored` as one message, even if it has lines that look like separators. Those show that
+// its archive doesn't quote, so there's only one way to read it.
+pub fn read_as_one(stored: [u8]) -> Readings {
+  if read(stored) is some(readings) { return readings }
+
+  bytes = stored.cut('\n').1 else []
+  empty_line = if bytes.ends_with("\n\r\n") { 2 } else if bytes.ends_with("\n\n") { 1 } else { 0 }
+  [Fragment.of(mbox.Message { bytes: bytes[..bytes.size - empty_line] }, find_lengths(stored))]
+}
+
 // Returns one reading of each copy: the usual one, unless others get past a dispute.
 pub fn choose(take copies: List<Readings>) -> List<Fragment> {
   // No copy is left out or swapped for another.

@@ -6,13 +6,20 @@
 // it only counts if something shows that the copy was cut there.
 import extra/mbox
 import extra/mime
+import ./fragments { Fragment }
 import ./identity { Identity }
+import ./lengths { find_lengths }
 import ./readings { Readings }
 import ./rebuild { rebuild }
 
 // `starts` has the offset of each hidden message's separator line. `may_be_more` means that
 // something else looks like a message, but nothing shows whether it is one.
-pub data Hidden { starts: List<Size> = [], may_be_more: Bool = false }
+// `start_in_fitting` is one more start, which is inside a copy whose Content-Length fits.
+pub data Hidden {
+  starts: List<Size> = [],
+  start_in_fitting: Size? = none,
+  may_be_more: Bool = false,
+}
 
 // Whether a message is worth passing to `find_hidden`. Few are.
 pub fn may_hide_messages(bytes: [u8]) -> Bool { not find_candidates(bytes, 0).is_empty() }
@@ -27,7 +34,14 @@ pub fn find_hidden<E>(stored: [u8], copies_of: fn(Identity) -> List<Readings> fa
   for at in 1..pieces.size {
     piece = pieces[at - 1]
     next = pieces[at]
-    if copies_of(piece.identity).any(other => goes_on_differently(other, piece, next)) {
+    if piece.has_length_of(stored[piece.start..]) {
+      inside = find_in_fitting(stored, piece, pieces[at..], copies_of(piece.identity))
+      hidden.start_in_fitting = inside.start_in_fitting
+      hidden.may_be_more = hidden.may_be_more or inside.may_be_more
+      break
+    }
+
+    if copies_of(piece.identity).any(other => piece.is_cut_from(other, next)) {
       hidden.starts.push(next.start)
       continue
     }
@@ -48,6 +62,28 @@ pub fn find_hidden<E>(stored: [u8], copies_of: fn(Identity) -> List<Readings> fa
   }
 
   hidden
+}
+
+// A copy whose length fits may be whole, with anything at all pasted into it. So only its own
+// boundary and its `others` can show a cut. It starts with `first`, and the `later` pieces are
+// inside it. This only finds the first hidden message, as the rest are listed again from there.
+fn find_in_fitting(stored: [u8], first: Piece, later: [Piece], others: [Readings]) -> Hidden {
+  starts: List<Size> = later.map(piece => piece.start - first.start)
+  cuts = others.filter_map(other => {
+    next = try later.get(count_shared_lines(other, stored[first.start..], starts))
+    overlap = try Overlap.of(readings.read_as_one(stored[first.start..next.start]), other)
+    if overlap.goes_on_differently(next) { next.start } else { none }
+  })
+
+  if cuts.min() is some(start) { return Hidden { start_in_fitting: start } }
+  if first.is_closed_in(later[later.size - 1]) { return Hidden {} }
+
+  next = later.first_where(piece => piece.has_id()) else return Hidden {}
+  if first.boundary_shows_end(later) {
+    Hidden { start_in_fitting: next.start }
+  } else {
+    Hidden { may_be_more: true }
+  }
 }
 
 // What's stored from one thing that looks like a separator to the next, read as a message.
@@ -108,23 +144,65 @@ fn read_separator(line: [u8]) -> mbox.Message? {
 
 fn first_line(bytes: [u8]) -> [u8] { bytes.cut('\n').0.trim_end_chars("\r") }
 
-// Whether the other copy agrees with the piece, and then has something other than the next one's
-// separator line.
-fn goes_on_differently(other: Readings, piece: Piece, next: Piece) -> Bool {
-  fragments = readings.choose([piece.readings, other])
-  rebuilt = rebuild(fragments)
-  if rebuilt.is_disputed { return false }
+// A copy as it's compared, and the sure bytes of another that agrees with it.
+type Overlap { own: List<u8>, other: List<u8> }
 
-  rest = rebuilt.bytes[rebuilt.copies[0].size..].trim_start_chars(before_separator)
+fn Overlap.of(own: Readings, other: Readings) -> Overlap? {
+  Overlap.of_pair(readings.choose([own, other]))
+}
+
+// Returns none if they're disputed.
+fn Overlap.of_pair(pair: [Fragment]) -> Overlap? {
+  rebuilt = rebuild(pair)
+  if rebuilt.is_disputed { return none }
+  Overlap { own: rebuilt.copies[0], other: pair[1].sure_bytes() }
+}
+
+// Whether the other copy goes on with something other than the next piece's separator line.
+fn Overlap.goes_on_differently(self, next: Piece) -> Bool {
+  rest = @other[min(@own.size, @other.size)..].trim_start_chars(before_separator)
   not first_line(next.stored).starts_with(first_line(rest))
 }
 
 const before_separator = ascii_set("\r\n>")
+const line_ending = ascii_set("\r\n")
+
+// How many of the lines at `starts` the other copy has too. One that has a line has all those
+// before it, and most have the last.
+fn count_shared_lines(other: Readings, stored: [u8], starts: [Size]) -> Size {
+  last = starts.last() else return 0
+  if has_line(other, stored, last) { return starts.size }
+  starts[..starts.size - 1].partition_point(start => has_line(other, stored, start))
+}
+
+// Whether the other copy agrees with the stored one up to `start`, and has the same line there.
+fn has_line(other: Readings, stored: [u8], start: Size) -> Bool {
+  after = stored[start..].cut('\n').1 else []
+  own = readings.read_as_one(stored[..stored.size - after.size])
+  overlap = Overlap.of(own, other) else return false
+  rest = overlap.other.strip_prefix(overlap.own.trim_end_chars(line_ending)) else return false
+  first_line(rest).is_empty()
+}
 
 fn Piece.has_id(self) -> Bool { @identity is :message_id(_) }
 
-fn Piece.agrees_with(self, other: Readings) -> Bool {
-  not rebuild(readings.choose([@readings, other])).is_disputed
+fn Piece.agrees_with(self, other: Readings) -> Bool { Overlap.of(@readings, other) is not none }
+
+fn Piece.is_cut_from(self, other: Readings, next: Piece) -> Bool {
+  Overlap.of(@readings, other)?.goes_on_differently(next) else false
+}
+
+// Whether it has a whole header, with a Content-Length that fits `stored`, which starts with it.
+fn Piece.has_length_of(self, stored: [u8]) -> Bool {
+  (@stored.contains("\n\n") or @stored.contains("\n\r\n"))
+    and find_lengths(stored).any(length => length.fits)
+}
+
+// Whether its closing boundary never comes, or is the last thing in it.
+fn Piece.boundary_shows_end(self, later: [Piece]) -> Bool {
+  boundary = @boundary else return false
+  epilogue = @stored.cut_bytes("\n--{boundary}--").1 else []
+  epilogue.trim().is_empty() and not later.any(piece => @is_closed_in(piece))
 }
 
 // Whether the later piece has this one's closing boundary. Some senders always use the same
