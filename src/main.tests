@@ -1715,3 +1715,34 @@ test "wherever another copy is cut, it's no sign that a whole one was" with scen
     }
   })
 }
+
+test "a field that holds a From line doesn't start another message" with scenarios {
+  cut = "Message-ID: <2@x>\nContent-Type: multipart/mixed; boundary=c\n\n"
+    + "--c\nContent-Type: message/rfc822\n\nX-Mailbox-Line: {sent}{noon_mail}--c\n\nsecond"
+  whole = "{cut} part\n--c--\n"
+  postfix = "X-Mailbox-Line: {sent}Message-ID: <3@x>\n\nThird.\n"
+  rmail = "Mail-from: {sent}Message-ID: <4@x>\n\nFourth.\n"
+  report = """
+    <1@x>: complete, 55 bytes
+      b #1: contributed 55 of its 55 bytes
+
+    <2@x>: complete, 223 bytes
+      a #1: contributed 211 of its 211 bytes
+      b #2: contributed 223 of its 223 bytes, 12 found in no other copy
+
+    <3@x>: complete, 76 bytes
+      a #2: contributed 76 of its 76 bytes
+
+    <4@x>: complete, 72 bytes
+      b #3: contributed 72 of its 72 bytes
+
+    4 messages: 4 complete, 0 incomplete
+
+    """
+  expect_run(
+    archive_of(["{cut}\n", postfix]),
+    archive_of([noon_mail, whole, rmail]),
+    CommandResult { stdout: report },
+    [noon_mail, whole, postfix, rmail],
+  )
+}
