@@ -1086,13 +1086,14 @@ fn field_line(field: Field?, line_end: Str) -> Text {
 }
 
 // What stored an archive. It adds a field to each header, and may convert the line endings.
-table Program | field: Str                | converts: Bool {
-  plain       | ""                        | false
-  converter   | ""                        | true
-  server      | "Received: by\n one\n"    | false
-  relay       | "received: byone\n"       | true
-  gmail       | "X-Gmail-Labels: Inbox\n" | true
-  forwarder   | "Cc: d\n"                 | false
+table Program | field: Str                 | converts: Bool {
+  plain       | ""                         | false
+  converter   | ""                         | true
+  server      | "Received: by\n one\n"     | false
+  relay       | "received: byone\n"        | true
+  gmail       | "X-Gmail-Labels: Inbox\n"  | true
+  forwarder   | "Cc: d\n"                  | false
+  postfix     | "X-Mailbox-Line: {monday}" | false
 }
 
 fn Mail.stored_by(self, program: Program) -> Mail {
@@ -1745,4 +1746,25 @@ test "a field that holds a From line doesn't start another message" with scenari
     CommandResult { stdout: report },
     [noon_mail, whole, postfix, rmail],
   )
+}
+
+// The field is in a message's own header, and in that of one that's attached to it. Another archive
+// has the attached one without it.
+test "a message with an old From line in a field is read as with any other value" with scenarios {
+  name = each("X-Mailbox-Line", "x-mailbox-LINE", "Mail-from", "MAIL-From")
+  field = "{name}{each(": ", ":", " :\t", ": >", ":\n ")}{sent}"
+  line_end = each("\n", "\r\n")
+  attached = noon_mail.replace("\n", line_end)
+  start = "{field}Message-ID: <2@x>\n".replace("\n", line_end)
+  rest = "Content-Type: multipart/mixed; boundary=c\n\n--c\nContent-Type: message/rfc822\n\n"
+    + "{field}{noon_mail}--c\n\nBye.\n--c--\n"
+  whole = start + rest.replace("\n", line_end)
+  with_archives("{sent}{attached}{line_end}{sent}{whole}{line_end}", "", () => {
+    for end in [start, "<1@x>", "noon.", "Bye.", "--c--"] {
+      write_file("b", "{sent}{whole.cut_text(end).0}{end}")
+      result = run_command("a b -o new")
+      expect result.exit_code == 0 and result.stderr == ""
+      expect take_saved() == [attached, whole]
+    }
+  })
 }

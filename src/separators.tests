@@ -80,3 +80,14 @@ test "ordinary text isn't taken for a separator in mid-line, even in a cut copy"
   )
   expect hidden_in("{multipart}\n--b\n\n{text}", [second]) == []
 }
+
+test "a separator still counts after a cut in any other field, or in such a field's value" {
+  cut = each(
+    "X-Mail-from: ",
+    "Mail-from-X: ",
+    "Mail-from: x",
+    "Mail-from: From a",
+    "Mail-from:\n\n ",
+  )
+  expect hidden_in("{multipart}{cut}{second}\n") == [tuesday]
+}
