@@ -90,6 +90,9 @@
 - A separator in mid-line only counts if it has a date, a Message-ID follows, and there's more than
   ">" before it. After a copy that's cut before its own Message-ID, it's enough that the next message
   agrees with another of its copies.
+- A From line that's the value of an X-Mailbox-Line or Mail-from field is never a separator, even in
+  an attached message, on a folded line or after ">". The names' case doesn't count. So mail that
+  follows a cut just after such a name and its colon stays in the cut copy, with no warning.
 - All that's between a Message-ID's "<" and the next ">" counts, apart from whitespace, and shows in
   the report. Comments outside them don't count. If there are several IDs, the first one counts.
 - A copy with no Message-ID, or with one that's cut off, is a message of its own. It's merged only
