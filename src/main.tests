@@ -379,6 +379,40 @@ test "that comes after its other problems, and before what they show to be missi
   })
 }
 
+const zeros_problem = "  problem: it has a block of zero bytes\n"
+
+test "a message with 512 zeros in a row is incomplete, and is saved just the same" with scenarios {
+  messages: List<Text> = [
+    "Message-ID: <1@x>\nSubject: hi\n\nHello,\nsee you{zeros(512)}ond.\n",
+    "Message-ID: <2@x>\n\nDear {zeros(511)}n\n",
+  ]
+  report = """
+    <1@x>: incomplete, 562 bytes
+      a #1: contributed 562 of its 562 bytes
+    {zeros_problem}
+    <2@x>: complete, 537 bytes
+      a #2: contributed 537 of its 537 bytes
+
+    2 messages: 1 complete, 1 incomplete
+
+    """
+  expect_run(archive_of(messages), "", CommandResult { exit_code: 1, stdout: report }, messages)
+}
+
+test "zeros are its last problem, unless it may have another inside it" with scenarios {
+  start = "\n{zeros(512)}a{zeros(600)}"
+  missing = "  missing: the rest of part 1 (text/plain)\n"
+  (a, b, before, after) = each<(Text, Text, Text, Text)>(
+    ("Content-Length: 9000\n{start}\n", "\n", "Content-Length says", missing),
+    ("{start}b", "\n", "in the middle of a line", missing),
+    ("{start}b\n", "{start}c\n", `b #1 has "c\n"`, missing),
+    ("{start}{tuesday}Message-ID: <2>\n\ntwo\n", "\n", "of its 17 bytes", hiding_problem),
+  )
+  with_archives("{monday}Message-ID: <1>\n{a}", "{monday}Message-ID: <1>\n{b}", () => {
+    expect run_command("a b -o new").stdout.contains("{before}\n{zeros_problem}{after}\n")
+  })
+}
+
 test "messages whose IDs differ only in parentheses aren't merged" with scenarios {
   messages: List<Text> = [
     "Message-ID: <a(1)@b>\n\none\n",
