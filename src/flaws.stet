@@ -52,6 +52,13 @@ pub spec fn falls_short_of(lengths: [Length], message: mime.Part) -> Bool {
     }
 }
 
+// Whether it has 512 zero bytes in a row.
+pub spec fn has_zero_block(bytes: [u8]) -> Bool {
+  any start in 0..=bytes.size - 512 {
+    every at in start..start + 512 { bytes[at] == 0 }
+  }
+}
+
 // Returns nothing if the message is complete, as far as its bytes and lengths can show.
 pub fn find_flaws(bytes: [u8], is_disputed: Bool, lengths: [Length] = []) -> List<Flaw> {
   claim if result.is_empty() { mime.parse(bytes, parse_limits).1.is_empty() }

@@ -406,7 +406,7 @@ test "zeros are its last problem, unless it may have another inside it" with sce
     ("Content-Length: 9000\n{start}\n", "\n", "Content-Length says", missing),
     ("{start}b", "\n", "in the middle of a line", missing),
     ("{start}b\n", "{start}c\n", `b #1 has "c\n"`, missing),
-    ("{start}{tuesday}Message-ID: <2>\n\ntwo\n", "\n", "of its 17 bytes", hiding_problem),
+    ("{start}{tuesday}Message-ID: <2>\n\ntwo\n", "\n", "of its 16 bytes", hiding_problem),
   )
   with_archives("{monday}Message-ID: <1>\n{a}", "{monday}Message-ID: <1>\n{b}", () => {
     expect run_command("a b -o new").stdout.contains("{before}\n{zeros_problem}{after}\n")
@@ -1062,6 +1062,7 @@ const two_parts = "--b\n\none\n--b\nContent-Type: image/png\n\ntwo\n--b--\nbye\n
 
 table Letter | id: Str | rest: Str {
   plain      | "<1>"   | "To: c\n\nhi\n\nFrom me\n"
+  zeroed     | "<3>"   | "To: c\n\nhi\n{"\u{0}".repeat(512)}\n"
   nested     | "<2>"   | "Content-Type: multipart/mixed; boundary=b\n\n{two_parts}"
 }
 
@@ -1290,21 +1291,27 @@ fn Filed.stored(self, number: Int, line_end: Str, later: [Text]) -> Text {
 test "every message that an archive has whole is saved whole" (mailbox: Mailbox, is_crlf: Bool)
     with scenarios {
   line_end = if is_crlf { "\r\n" } else { "\n" }
-  var damaged = List<Text>(), spares = "", all = "", false_alarms = 0
+  var damaged = List<Text>(), spares = "", all = "", false_alarms = 0, incomplete = 0
   for number, filed in reverse mailbox {
     damaged.insert(0, filed.stored(number, line_end, damaged))
     all.insert(0, filed.whole(number, line_end))
     if filed.cut is not none { spares.add(filed.whole(number, line_end)) }
 
-    // A length that's made up to span later messages is more than a plain letter's whole body.
+    // A length that's made up to span later messages may be more than a letter's whole body.
     is_spanning = damaged[0].contains("Content-Length") and filed.overrun > 0 and damaged.size > 1
-    if is_spanning and filed.letter is :plain { false_alarms += 1 }
+    length = damaged[0].cut_text("Content-Length: ").1?.words().first()?.to_int() else 0
+    body = filed.letter.rest.cut_text("\n\n").1 else panic("it has one")
+    is_alarm = is_spanning
+      and filed.letter is not :nested
+      and length > body.replace("\n", line_end).size
+    if is_alarm { false_alarms += 1 }
+    if is_alarm or filed.letter is :zeroed { incomplete += 1 }
   }
 
   with_archives(damaged.join(""), spares, () => {
     result = run_command("a b -o new")
-    expect result.exit_code == if false_alarms == 0 { 0 } else { 1 }
-    expect result.stdout.ends_with(" complete, {false_alarms} incomplete\n")
+    expect result.exit_code == if incomplete == 0 { 0 } else { 1 }
+    expect result.stdout.ends_with(" complete, {incomplete} incomplete\n")
     expect result.stdout.count("shorter than its Content-Length") == false_alarms
     expect mbox.parse(read_file("new") else panic("it's saved")) == mbox.parse(all)
   })

@@ -53,7 +53,7 @@ fn Held.id(self) -> Text {
 
 fn copies_in(name: Str, archive: Str) -> List<Held> {
   var copies = List<Held>()
-  for line in lines_of(archive) {
+  for line in lines_of(archive.trim_end_chars("\u{0}")) {
     if line.starts_with("From ") {
       if not line.ends_with("\n") { break }
       separator = Separator.all.first_where(one => one.line() == line.trim_end())
@@ -177,7 +177,7 @@ fn message_of(copies: [Held], is_by_body: Bool) -> Message {
     and not content_type(text).starts_with("multipart/")
     and copies.any(one => one.lengths.any(length => length > attempt.body_size_for(one)))
 
-  is_complete = looks_complete and not is_short
+  is_complete = looks_complete and not is_short and not text.contains("\u{0}".repeat(512))
 
   status = if is_complete { "complete" } else { "incomplete" }
   var report: List<Text> = ["{copies[0].id()}: {status}, {text.size} bytes"]
@@ -218,7 +218,9 @@ fn message_of(copies: [Held], is_by_body: Bool) -> Message {
   Message { separator, text, is_complete, report }
 }
 
-fn quoted(text: Str) -> Text { "\"{text.replace("\r", `\r`).replace("\n", `\n`)}\"" }
+fn quoted(text: Str) -> Text {
+  "\"{text.replace("\r", `\r`).replace("\n", `\n`).replace("\u{0}", `\x00`)}\""
+}
 
 // ## Joining by body
 

@@ -2,7 +2,7 @@
 import printf
 import extra/mime
 import ./archives { Entry, Place }
-import ./flaws { Flaw, find_flaws, parse_limits, stops_short }
+import ./flaws { Flaw, find_flaws, has_zero_block, parse_limits, stops_short }
 import ./identity { Identity }
 import ./parts { find_gaps }
 import ./rebuild { Rebuilt }
@@ -37,6 +37,9 @@ pub fn Report.add(edit self, entry: Entry, rebuilt: Rebuilt) {
   claim @complete == old @complete + if is_complete(entry, rebuilt) { 1 } else { 0 }
   claim @incomplete == old @incomplete + if is_complete(entry, rebuilt) { 0 } else { 1 }
   claim @lines == old @lines + paragraph(entry, rebuilt, flaws_of(entry, rebuilt))
+
+  // Nobody is told that a message is complete when a failed disk may have zeroed some of it.
+  claim if has_zero_block(rebuilt.bytes) { not is_complete(entry, rebuilt) }
 
   // Nobody is left to wonder what a message lacks.
   spec problems = mime.parse(rebuilt.bytes, parse_limits).1
