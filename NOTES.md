@@ -29,6 +29,7 @@
 13. If a run with `--replace` fails or is killed, the name holds either all of the old contents or
     the whole new archive.
 14. Without `--replace`, a file that's there when the run starts is never replaced.
+15. A message that's saved with 512 zeros in a row is never called complete.
 
 ## Other rules
 - A copy is compared without what its archive added. The archive's own fields are removed first, and
@@ -87,6 +88,8 @@
   more text after it. With no such length, mail that's pasted in mid-line may be split off.
 - A message with any copy that gets that warning is incomplete, and the two stay joined. That's the
   last of its problems, and alone it adds no "missing:" line.
+- A message with 512 or more zeros in a row gets one problem for that, after any others but that one.
+  Alone it adds no "missing:" line. Only saved bytes count, so not those past a dispute.
 - A separator in mid-line only counts if it has a date, a Message-ID follows, and there's more than
   ">" before it. After a copy that's cut before its own Message-ID, it's enough that the next message
   agrees with another of its copies.

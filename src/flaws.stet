@@ -10,7 +10,10 @@ pub const parse_limits = mime.Limits {
 }
 
 // A reason not to call a message complete.
-pub type Flaw = disputed | cut(Cut) | malformed(mime.RecoverableError) | may_hide_another
+pub type Flaw = disputed | cut(Cut) | malformed(mime.RecoverableError) | zeroed | may_hide_another
+
+// What a rescued disk has in place of a sector that couldn't be read.
+const zero_block: [u8; 512] = [0; 512]
 
 // The signs of a cut that the parser doesn't report.
 pub table Cut | description: Str {
@@ -29,7 +32,7 @@ pub fn Flaw.is_loss(self) -> Bool {
     :disputed | :cut(_) => true
     :malformed(:missing_final_boundary | :boundary_not_found | :partial_message) => true
     :malformed(:too_deep | :header_too_long | :too_many_parts) => false
-    :malformed(:stray_line | :early_final_boundary) | :may_hide_another => false
+    :malformed(:stray_line | :early_final_boundary) | :zeroed | :may_hide_another => false
   }
 }
 
@@ -77,6 +80,9 @@ pub fn find_flaws(bytes: [u8], is_disputed: Bool, lengths: [Length] = []) -> Lis
 
   claim if result.has(:cut(:in_body)) { falls_short_of(lengths, mime.parse(bytes, parse_limits).0) }
 
+  // Nor when it has a block of zeros, and nothing else is taken for one.
+  claim result.has(:zeroed) == has_zero_block(bytes)
+
   (message, problems) = mime.parse(bytes, parse_limits)
   var flaws = List<Flaw>()
   if is_disputed { flaws.push(:disputed) }
@@ -87,6 +93,8 @@ pub fn find_flaws(bytes: [u8], is_disputed: Bool, lengths: [Length] = []) -> Lis
   if flaws.is_empty() and not message.is_multipart and shows_cut(lengths, message.body.size) {
     flaws.push(:cut(:in_body))
   }
+
+  if bytes.contains(zero_block) { flaws.push(:zeroed) }
 
   flaws
 }

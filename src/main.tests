@@ -1301,9 +1301,8 @@ test "every message that an archive has whole is saved whole" (mailbox: Mailbox,
     is_spanning = damaged[0].contains("Content-Length") and filed.overrun > 0 and damaged.size > 1
     length = damaged[0].cut_text("Content-Length: ").1?.words().first()?.to_int() else 0
     body = filed.letter.rest.cut_text("\n\n").1 else panic("it has one")
-    is_alarm = is_spanning
-      and filed.letter is not :nested
-      and length > body.replace("\n", line_end).size
+    is_alarm =
+      is_spanning and filed.letter is not :nested and length > body.replace("\n", line_end).size
     if is_alarm { false_alarms += 1 }
     if is_alarm or filed.letter is :zeroed { incomplete += 1 }
   }

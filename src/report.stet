@@ -170,6 +170,7 @@ fn flaw_lines(places: [Place], rebuilt: Rebuilt, flaws: [Flaw]) -> List<Text> {
       :disputed => lines.append(dispute_lines(places, rebuilt))
       :cut(cut) => if not rebuilt.is_disputed { lines.push("  problem: {cut.description}") }
       :malformed(problem) => lines.push("  problem: {problem}")
+      :zeroed => lines.push("  problem: it has a block of zero bytes")
       :may_hide_another => lines.push("  problem: it may be a cut message with another inside it")
     }
   }
