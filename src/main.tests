@@ -1808,3 +1808,42 @@ test "a message with an old From line in a field is read as with any other value
     }
   })
 }
+
+test "a whole copy from another program shows a cut, with or without the option" with scenarios {
+  gmail = "X-GM-THRID: 7\n{noon_mail}"
+  found = """
+    <2@x>: complete, 40 bytes
+      a #2: contributed 40 of its 40 bytes
+
+    """
+  joined = """
+    <1@x>: complete, 69 bytes
+      a #1: contributed 14 of its 14 body bytes
+      b #1: contributed 24 of its 24 body bytes, 10 found in no other copy
+      lined up by body, with the header and line endings of b #1
+
+    {found}
+    2 messages: 2 complete, 0 incomplete
+
+    """
+  disputed = """
+    <1@x>: incomplete, 0 bytes
+      a #1: contributed 0 of its 45 bytes
+      b #1: contributed 0 of its 69 bytes
+      disputed at offset 0, after "":
+        a #1 has "Message-ID: <1@x>\\nSubjec"
+        b #1 has "X-GM-THRID: 7\\nMessage-ID"
+      missing: the rest of the header
+      missing: part 1 (text/plain)
+
+    {found}
+    2 messages: 1 complete, 1 incomplete
+
+    """
+  with_archives(cut_note + other_note, archive_of([gmail]), () => {
+    expect run_command("a b --out new --by-body") == CommandResult { stdout: joined }
+    expect take_saved() == [gmail, second_mail]
+    expect run_command("a b --out new") == CommandResult { exit_code: 1, stdout: disputed }
+    expect take_saved() == ["", second_mail]
+  })
+}
