@@ -1847,3 +1847,22 @@ test "a whole copy from another program shows a cut, with or without the option"
     expect take_saved() == ["", second_mail]
   })
 }
+
+// The copy is cut at each byte after its Message-ID, and either program's may have the extra field.
+test "wherever a copy is cut, the next message is saved if any program has it whole"
+    with scenarios {
+  (line_end, whole_end) = each(("\n", "\n"), ("\n", "\r\n"), ("\r\n", "\n"))
+  (field, whole_field) = each(("", "X-Mailbox-Line: {sent}"), ("Received: by one\n", ""))
+  message = each(noon_mail, parts_mail.replace("<3@x>", "<1@x>"), "Message-ID: <1@x>\nTo: c\n\n")
+  cut = "{field}{message}".replace("\n", line_end)
+  whole = "{whole_field}{message}".replace("\n", whole_end)
+  with_archives("", "{sent}{whole}{whole_end}", () => {
+    for size in cut.cut('>').0.size + 1..cut.trim_end().size {
+      write_file("a", "{sent}{cut[..size]}{sent}{second_mail}\n")
+      expect run_command("a b -o new").stderr == ""
+      expect take_saved()[1..] == [second_mail]
+      expect run_command("a b -o new --by-body").exit_code == 0
+      expect take_saved() == [whole, second_mail]
+    }
+  })
+}

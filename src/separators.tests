@@ -91,3 +91,20 @@ test "a separator still counts after a cut in any other field, or in such a fiel
   )
   expect hidden_in("{multipart}{cut}{second}\n") == [tuesday]
 }
+
+test "another program's copy shows nothing unless --by-body would line it up" {
+  stored = "{plain}To: c\n\non{second}\n"
+  expect hidden_in(stored, ["{plain}Lines: 1\nTo: c\n\none\n\n"]) == [tuesday]
+
+  other = each("To: d\n\none\n\n", "To: c\n\nfour\n\n", "To: c\n\no", "To: c\n\non{second}\n", "To")
+  expect hidden_in(stored, ["{plain}Lines: 1\n{other}"]) == ["?"]
+}
+
+test "it also shows where a message starts, unless it has the same doubtful header" {
+  stored = "{monday}Received: by exa{second}\n"
+  expect hidden_in(stored, [second.replace("\n", "\r\n")]) == [tuesday]
+  expect hidden_in(stored, [stored.replace("\n", "\r\n")]) == ["?"]
+
+  after_id = "{plain}Received: by exa{second}\n"
+  expect hidden_in(after_id, [after_id.replace("\n", "\r\n")]) == ["?"]
+}
