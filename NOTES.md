@@ -83,6 +83,8 @@
   another copy goes on differently there, or if a Message-ID follows it and the cut copy's closing
   boundary doesn't. Otherwise it stays in the body. If the copy has no parts and a Message-ID
   follows, there's a warning on standard error.
+- The other copy may be from another program, with or without `--by-body`, if the option would line
+  it up with the cut one. If that's cut in its header, the other only needs a whole header.
 - In a copy whose length fits, only its own other copies and its own boundary are such signs. A
   message inside it is none, even one that has parts or looks cut. Nor is a closing boundary that has
   more text after it. With no such length, mail that's pasted in mid-line may be split off.

@@ -10,8 +10,8 @@ import ./stitch { agree, differ_at }
 // Each list has an item for each copy. One that's set aside has no header, and an empty body.
 pub type Lineup {
   pub readonly fragments: List<Fragment>,
-  headers: List<Header?>,
-  bodies: List<Fragment>,
+  pub readonly headers: List<Header?>,
+  pub readonly bodies: List<Fragment>,
 } where headers.size == fragments.size and bodies.size == fragments.size
   claim every at, fragment in @fragments {
     is_body_of(@bodies[at], fragment, body_start(fragment, @headers[at]))

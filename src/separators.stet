@@ -7,7 +7,9 @@
 import extra/mbox
 import extra/mime
 import ./fragments { Fragment }
+import ./headers { first_difference }
 import ./identity { Identity }
+import ./joins { Lineup }
 import ./lengths { find_lengths }
 import ./readings { Readings }
 import ./rebuild { rebuild }
@@ -160,8 +162,21 @@ fn first_line(bytes: [u8]) -> [u8] { bytes.cut('\n').0.trim_end_chars("\r") }
 // A copy as it's compared, and the sure bytes of another that agrees with it.
 type Overlap { own: List<u8>, other: List<u8> }
 
+// Copies that are disputed get the second try of --by-body, so it may have just their bodies.
 fn Overlap.of(own: Readings, other: Readings) -> Overlap? {
-  Overlap.of_pair(readings.choose([own, other]))
+  if Overlap.of_pair(readings.choose([own, other])) is some(whole) { return whole }
+
+  lineup = Lineup.of([own, other])
+  header = try lineup.headers[1]
+  if first_difference(lineup.headers) is not none { return none }
+
+  // Any whole header goes on from one that's cut in mid-line, even if there's no body after it.
+  is_cut_in_field = lineup.headers[0] is none and not own[0].bytes.ends_with("\n")
+  if is_cut_in_field {
+    Overlap { own: [], other: header.raw }
+  } else {
+    Overlap.of_pair(lineup.bodies)
+  }
 }
 
 // Returns none if they're disputed.
@@ -199,16 +214,27 @@ fn has_line(other: Readings, stored: [u8], start: Size) -> Bool {
 
 fn Piece.has_id(self) -> Bool { @identity is :message_id(_) }
 
-fn Piece.agrees_with(self, other: Readings) -> Bool { Overlap.of(@readings, other) is not none }
+fn Piece.has_whole_header(self) -> Bool { @stored.contains("\n\n") or @stored.contains("\n\r\n") }
+
+fn Piece.agrees_with(self, other: Readings) -> Bool {
+  not @starts_in_header_of(other) and Overlap.of(@readings, other) is not none
+}
 
 fn Piece.is_cut_from(self, other: Readings, next: Piece) -> Bool {
+  if not @has_whole_header() and next.starts_in_header_of(other) { return false }
   Overlap.of(@readings, other)?.goes_on_differently(next) else false
+}
+
+// Whether the other copy's header has this one's separator too, and so is in the same doubt.
+// Lining up their bodies would miss that.
+fn Piece.starts_in_header_of(self, other: Readings) -> Bool {
+  header = mime.Headers.parse(other[0].bytes).raw
+  find_candidates(header, 0).any(start => first_line(header[start..]) == first_line(@stored))
 }
 
 // Whether it has a whole header, with a Content-Length that fits `stored`, which starts with it.
 fn Piece.has_length_of(self, stored: [u8]) -> Bool {
-  (@stored.contains("\n\n") or @stored.contains("\n\r\n"))
-    and find_lengths(stored).any(length => length.fits)
+  @has_whole_header() and find_lengths(stored).any(length => length.fits)
 }
 
 // Whether its closing boundary never comes, or is the last thing in it.
