@@ -1866,3 +1866,17 @@ test "wherever a copy is cut, the next message is saved if any program has it wh
     }
   })
 }
+
+test "a cut copy's From line is its own if another copy has it there too" with scenarios {
+  cut = "{sent}Message-ID: <3@x>\nContent-Length: 24\n\none\nFrom me@x\ntwo\nth"
+  report = """
+    <3@x>: complete, 43 bytes
+      a #1: contributed 43 of its 43 bytes, 4 found in no other copy
+      b #1: contributed 39 of its 39 bytes
+    {one_complete}
+    """
+  with_archives("{cut}ree\n\n", cut, () => {
+    expect run_command("a b --out new") == CommandResult { stdout: report }
+    expect take_saved() == ["Message-ID: <3@x>\n\none\nFrom me@x\ntwo\nthree\n"]
+  })
+}
