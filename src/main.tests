@@ -1744,7 +1744,7 @@ test "a whole message is saved whole whatever is pasted into it, and gives nothi
 // The other copy's archive may stop at the cut, or go on straight after it.
 test "wherever another copy is cut, it's no sign that a whole one was" with scenarios {
   forward = Forward { pastes: [(:nothing, :with_parts), (:words, :cut)], frame: each(Frame.all) }
-  next = each("", "{tuesday}Message-ID: <10@x>\n\nLater.\n\n")
+  next = each("", "{tuesday}{later_mail}\n")
   quoted = forward.quoted().replace("<9@x>\n", "<9@x>\nStatus: RO\n")
   with_archives(forward.unquoted(), "", () => {
     for size in quoted.cut('>').0.size + 1..quoted.trim_end().size {
@@ -1867,16 +1867,133 @@ test "wherever a copy is cut, the next message is saved if any program has it wh
   })
 }
 
+const cut_after_from = "{sent}Message-ID: <3@x>\nContent-Length: 24\n\none\nFrom me@x\ntwo\nth"
+
 test "a cut copy's From line is its own if another copy has it there too" with scenarios {
-  cut = "{sent}Message-ID: <3@x>\nContent-Length: 24\n\none\nFrom me@x\ntwo\nth"
   report = """
     <3@x>: complete, 43 bytes
       a #1: contributed 43 of its 43 bytes, 4 found in no other copy
       b #1: contributed 39 of its 39 bytes
     {one_complete}
     """
-  with_archives("{cut}ree\n\n", cut, () => {
+  with_archives("{cut_after_from}ree\n\n", cut_after_from, () => {
     expect run_command("a b --out new") == CommandResult { stdout: report }
     expect take_saved() == ["Message-ID: <3@x>\n\none\nFrom me@x\ntwo\nthree\n"]
+  })
+}
+
+// What a cut copy's archive has after the cut.
+type Sequel = nothing | ended_then_mail | mail
+
+const later_mail = "Message-ID: <10@x>\n\nLater.\n"
+
+// The archive b has the whole forward, and the originals. This cuts it in a, and checks that only
+// the true messages are saved.
+fn Forward.expect_harmless_cut(self, size: Size, sequel: Sequel) {
+  cut: Text = @unquoted()[..size]
+  line = cut.cut_last('\n').1 else ""
+
+  // What's left of the line would be part of the next separator, or would quote it.
+  if sequel is :mail and (line.starts_with("From ") or line == ">") { return }
+
+  ending = if sequel is :ended_then_mail {
+    @ended(if line == "" { "\n" } else { "\n\n" })
+  } else {
+    ""
+  }
+
+  later: List<Text> = if sequel is :nothing { [] } else { [@ended(later_mail)] }
+  write_file("a", cut + ending + later.map(mail => @ended(tuesday) + mail + @ended("\n")).join(""))
+  _ = run_command("a b -o new")
+  expect take_saved() == @originals() + [@message()] + later
+}
+
+test "a cut copy makes no false message, whatever is pasted into it" (
+  forward: Forward,
+  is_quoted: Bool,
+  lost: Size,
+  sequel: Sequel,
+) with scenarios {
+  whole = if is_quoted and forward.can_be_quoted() { forward.quoted() } else { forward.unquoted() }
+  end = forward.unquoted().trim_end().size
+  with_archives("", forward.archive_of_originals() + whole, () => {
+    forward.expect_harmless_cut(end - 1 - lost % forward.body().trim_end().size, sequel)
+  })
+}
+
+// Generated offsets are mostly small, so this tries each one.
+test "wherever an unquoted copy is cut, it makes no false message" with scenarios {
+  pastes: Pastes = [(:nothing, :plain), (:mid_line, :with_length), (:words, :patch)]
+  (frame, is_crlf) = each((Frame.plain, true), (Frame.part, false))
+  forward = Forward { pastes, frame, is_crlf }
+  sequel = each(Sequel.all)
+  end = forward.unquoted().trim_end().size
+  with_archives("", forward.archive_of_originals() + forward.unquoted(), () => {
+    for size in end - forward.body().trim_end().size..end {
+      forward.expect_harmless_cut(size, sequel)
+    }
+  })
+}
+
+test "mail that's pasted in mid-line doesn't hide a later cut" with scenarios {
+  forward = Forward { pastes: [(:mid_line, :with_length)] }
+  with_archives("", forward.archive_of_originals() + forward.unquoted(), () => {
+    forward.expect_harmless_cut(forward.unquoted().trim_end().size - 1, :mail)
+  })
+}
+
+test "a copy that's cut in a pasted From line spoils no whole one, even if its length then fits"
+    with scenarios {
+  forward = Forward { pastes: [(:mid_line, :plain)] }
+  size = forward.unquoted().size - "{tuesday}{later_mail}\n".size
+  with_archives("", forward.archive_of_originals() + forward.unquoted(), () => {
+    expect forward.unquoted()[..size].ends_with("mail = From a")
+    forward.expect_harmless_cut(size, :mail)
+  })
+}
+
+test "a copy whose length happens to fit is split where it was cut, not at its own lines"
+    with scenarios {
+  forward = Forward {
+    pastes: [(:words, :with_parts), (:words, :plain)],
+    frame: each(:part, :plain),
+  }
+
+  rest = "{forward.body().cut_text("ond.").0}\n\n{tuesday}{later_mail}"
+  cut = "{monday}Message-ID: <9@x>\n{forward.frame.header}Content-Length: {rest.size}\n\n{rest}\n"
+  with_archives(cut, forward.quoted(), () => {
+    expect run_command("a b -o new").stderr == ""
+    expect take_saved() == [forward.message(), later_mail]
+  })
+}
+
+test "any copy that would be lined up can show that a From line is another's own" with scenarios {
+  (other, is_own) = each<(Text, Bool)>(
+    ("\none\n>From me@x\n", true),
+    ("\none\n>From me@x\nfour\n\n", true),
+    ("Content-Length: 25\n\none\n>From me@x\ntwo\nthree\n\n", true),
+    (crlf("Lines: 4\n\none\n>From me@x\ntwo\nthree\n\n"), true),
+    ("To: c\n\none\n>From me@x\ntwo\nthree\n\n", false),
+    ("\nOne\n>From me@x\ntwo\nthree\n\n", false),
+    ("\none\n\n>From me@x\ntwo\nthree\n\n", false),
+    ("\none\n>From me@xy\ntwo\nthree\n\n", false),
+    ("\none\n>From me", false),
+    (cut_after_from.cut_text(">\n").1 else "", false),
+  )
+  with_archives(cut_after_from, "{sent}Message-ID: <3@x>\n{other}", () => {
+    expect run_command("a b -o new").stdout.contains("  a #2: ") == not is_own
+  })
+}
+
+test "a separator still ends a copy that has no spoiled length, or is cut in its header"
+    with scenarios {
+  (rest, other) = each(
+    ("\none\n", "\none\n"),
+    ("Content-Length: 4\n\none\n", "\none\n"),
+    ("Content-Length: 90\n", "Lines: 4\n\n\n"),
+  )
+  start = "{sent}Message-ID: <3@x>\n"
+  with_archives("{start}{rest}{other_note}", "{start}{other}>{other_note}", () => {
+    expect run_command("a b -o new").stdout.contains("<2@x>: complete, 40 bytes\n  a #2: ")
   })
 }
