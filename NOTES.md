@@ -77,7 +77,9 @@
   out, with a warning on standard error, even if it was really the last line of an unquoted body.
 - A From line with just a name and no date, such as "From root", isn't a separator.
 - Once a cut has spoiled its Content-Length, an unquoted body ends at any line of its own that looks
-  like a separator, and the rest is read as another message.
+  like a separator, and the rest is read as another message. But the line is the message's own, with
+  no warning, if another copy agrees up to it and has it there too, whatever comes after. That copy
+  may be quoted, or one that `--by-body` would line up. One that ends at the same line shows nothing.
 - A cut copy may hide later messages: its Content-Length may happen to end where one of them does,
   or the next separator may follow the cut in mid-line. Such a separator starts a new message if
   another copy goes on differently there, or if a Message-ID follows it and the cut copy's closing

@@ -18,7 +18,8 @@ const zero_chunk_bytes = 1 << 16
 pub data Archive { path: Path, name: Text }
 
 // Where a copy is stored, with its separator line. `number` counts its archive's messages from 1.
-pub data Place { archive: Archive, number: Int, start: Size, size: Int }
+// In its first `own_size` bytes, any other line that looks like a separator is its own.
+pub data Place { archive: Archive, number: Int, start: Size, size: Int, own_size: Size = 0 }
 
 // What a separator line says about a message.
 pub data Envelope { sender: Text, received_at: Moment? }
@@ -45,11 +46,13 @@ pub Unusable is Shown {
 
 // Returns the messages of all the archives, oldest first.
 pub fn list_messages(archives: [Archive]) -> List<Entry> {
-  // The archives are listed again whenever a cut copy turns out to hide other messages.
-  var breaks = Breaks()
+  // The archives are listed again whenever a copy turns out to end somewhere else. Hidden messages
+  // come first, or their separators would pass for a copy's own lines.
+  var corrections = Map<Text, Corrections>()
   loop {
-    var listing = Listing.of(archives, breaks)
-    if listing.add_hidden_messages(edit breaks) { continue }
+    var listing = Listing.of(archives, corrections)
+    if listing.add_hidden_messages(edit corrections) { continue }
+    if listing.add_own_lines(edit corrections) { continue }
 
     for warning in listing.warnings { Log.line("reassemble: {system.unquoted_line(warning)}") }
     var messages = listing.entries.values()
@@ -58,26 +61,31 @@ pub fn list_messages(archives: [Archive]) -> List<Entry> {
   }
 }
 
-// For each archive's name, where messages start that the mbox reader would pass over.
-type Breaks = Map<Text, List<Size>>
+// Where the mbox reader is wrong about an archive. `breaks` are where messages start that it would
+// pass over. `own_sizes` has the start and `own_size` of each copy that it would end too soon.
+type Corrections { breaks: List<Size> = [], own_sizes: Map<Size, Size> = Map() }
 
 // `suspects` are the copies that may hide other messages, with what each is a copy of.
+// `with_from_lines` are the messages that have such a line in some copy. `sizes` has how much is
+// read of each archive.
 type Listing {
   entries: Map<Identity, Entry> = Map(),
   suspects: List<(Place, Identity)> = [],
+  with_from_lines: Set<Identity> = Set(),
+  sizes: Map<Text, Size> = Map(),
   warnings: List<Text> = [],
 }
 
-fn Listing.of(archives: [Archive], breaks: Breaks) -> Listing {
+fn Listing.of(archives: [Archive], corrections: Map<Text, Corrections>) -> Listing {
   var listing = Listing {}
   for archive in archives {
-    listing.add_archive(archive, breaks.get(archive.name) else [])
+    listing.add_archive(archive, corrections.get(archive.name) else Corrections {})
   }
 
   listing
 }
 
-fn Listing.add_archive(edit self, archive: Archive, breaks: [Size]) {
+fn Listing.add_archive(edit self, archive: Archive, corrections: Corrections) {
   file = io.open(archive.path)
   if file.stat().kind is not :file { fail Unusable.not_a_file(archive.name) }
 
@@ -92,14 +100,16 @@ fn Listing.add_archive(edit self, archive: Archive, breaks: [Size]) {
       @warnings.push("{archive.name} is cut off in the From line of a message")
     }
 
-    each_message(file, archive, breaks.sorted() + [size], (place, stored) => @add(place, stored))
+    @sizes[archive.name] = size
+    each_message(file, archive, size, corrections, (place, stored) => @add(place, stored))
   }) catch mbox.FormatError(_) {
     fail Unusable.not_an_mbox(archive.name)
   }
 }
 
 fn Listing.add(edit self, take place: Place, take stored: mbox.Message) {
-  is_suspect = separators.may_hide_messages(stored.bytes)
+  is_suspect = place.own_size > 0 or separators.may_hide_messages(stored.bytes)
+  has_from_line = is_suspect or separators.has_from_line(stored.bytes)
   is_mail = not (place.number == 1 and is_folder_data(stored))
 
   // The start of 1970 is what an mbox writer puts when it has no date, as this program's does.
@@ -109,16 +119,17 @@ fn Listing.add(edit self, take place: Place, take stored: mbox.Message) {
   if is_suspect { @suspects.push((place, identity)) }
   if not is_mail { return }
 
+  if has_from_line { @with_from_lines.add(identity) }
   edit entry = @entries.get_or_insert(identity, Entry { identity, envelope, places: [] })
   if envelope.sort_key() < entry.envelope.sort_key() { entry.envelope = envelope }
   entry.places.push(place)
 }
 
 // Returns whether there were any.
-fn Listing.add_hidden_messages(edit self, edit breaks: Breaks) -> Bool {
+fn Listing.add_hidden_messages(edit self, edit corrections: Map<Text, Corrections>) -> Bool {
   var found = List<(Place, Size)>(), in_fitting = List<(Place, Size)>()
   for (place, suspect) in @suspects {
-    hidden = separators.find_hidden(read_stored(place), identity => {
+    hidden = separators.find_hidden(read_stored(place), place.own_size, identity => {
       entry = @entries.get(identity) else return []
       entry.places.map(other => read_copy(other, identity))
     })
@@ -138,10 +149,37 @@ fn Listing.add_hidden_messages(edit self, edit breaks: Breaks) -> Bool {
   // one still has later mail joined to it.
   if found.is_empty() { found = in_fitting }
   for (place, start) in found {
-    breaks.get_or_insert(place.archive.name, []).push(place.start + start)
+    corrections.get_or_insert(place.archive.name, Corrections {}).breaks.push(place.start + start)
   }
 
   not found.is_empty()
+}
+
+// Once a cut has spoiled its length, an unquoted copy seems to end at a From line of its own.
+// Returns whether other copies show that of any.
+fn Listing.add_own_lines(self, edit corrections: Map<Text, Corrections>) -> Bool {
+  var has_found = false
+  for identity in @with_from_lines {
+    entry = @entries.get(identity) else panic("it's listed")
+    if entry.places.size == 1 { continue }
+
+    // No other copy shows more than this, even if CR LF makes each of its bytes two.
+    reach = 2 * (entry.places.map(place => place.size).max() else panic("it has some"))
+    copies = read_readings(entry)
+    for at, place in entry.places {
+      lengths = copies[at][0].lengths
+      if lengths.is_empty() or lengths.any(length => length.fits) { continue }
+
+      end = @sizes.get(place.archive.name) else panic("it's listed")
+      stored = read_stored(Place { ..place, size: min(place.size + reach, end - place.start) })
+      own_size = separators.find_own_size(stored, place.size, copies) else continue
+      corrections.get_or_insert(place.archive.name, Corrections {}).own_sizes[place.start] =
+        own_size
+      has_found = true
+    }
+  }
+
+  has_found
 }
 
 pub fn Place.name(self) -> Text { "{@archive.name} #{@number}" }
@@ -177,7 +215,13 @@ fn read_copy(place: Place, identity: Identity) -> Readings {
   claim if succeeds { Identity.of(result[0].bytes) == identity }
 
   path = place.archive.path
-  found = readings.read(read_stored(place)) else fail io.error(path, :changed)
+  stored = read_stored(place)
+  found = if place.own_size > 0 {
+    readings.read_as_one(stored)
+  } else {
+    readings.read(stored) else fail io.error(path, :changed)
+  }
+
   if Identity.of(found[0].bytes) != identity { fail io.error(path, :changed) }
   found
 }
@@ -187,14 +231,34 @@ fn read_stored(place: Place) -> List<u8> {
   file.read_exact(place.start, place.size) else fail file.error(:changed)
 }
 
-// No message runs past any of the `ends`, which are in order.
+// Visits the messages in the archive's first `size` bytes. One that has From lines of its own is
+// only given up to the first of them, though its place has all of it.
 fn each_message(
   file: io.File,
   archive: Archive,
-  ends: [Size],
+  size: Size,
+  corrections: Corrections,
   visit: fn(take Place, take mbox.Message),
 ) {
-  var first: Size = 0, number = 0
+  var number = 0, unfinished: (Size, mbox.Message)? = none
+  each_stretch(file, corrections.breaks.sorted() + [size], (first, end, stretch) => {
+    (start, stored) = unfinished.take() else (first, stretch)
+    own_size = corrections.own_sizes.get(start) else 0
+    if end - start < own_size {
+      unfinished = (start, stored)
+    } else {
+      number += 1
+      visit(Place { archive, number, start, size: end - start, own_size }, stored)
+    }
+  })
+
+  if unfinished is not none { fail file.error(:changed) }
+}
+
+// Visits what the mbox reader takes for messages, with where each starts and ends. None runs past
+// any of the `ends`, which are in order.
+fn each_stretch(file: io.File, ends: [Size], visit: fn(Size, Size, take mbox.Message)) {
+  var first: Size = 0
   for end in ends {
     if end < first { fail file.error(:changed) }
 
@@ -205,8 +269,7 @@ fn each_message(
     loop {
       reader.trusts_content_length = length_may_fit(file, start, end)
       stored = reader.next(() => input.next()) else break
-      number += 1
-      visit(Place { archive, number, start, size: first + reader.offset() - start }, stored)
+      visit(start, first + reader.offset(), stored)
       start = first + reader.offset()
     }
 

@@ -30,7 +30,7 @@ fn reads_for_first_message(header: Str) -> Int {
   file = io.open("a")
   before = count_reads()
   var reads = 0
-  each_message(file, Archive { path: "a", name: "a" }, [file.size()], (place, _) => {
+  each_message(file, Archive { path: "a", name: "a" }, file.size(), Corrections {}, (place, _) => {
     if place.number == 1 { reads = count_reads() - before }
   })
 

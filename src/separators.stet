@@ -4,6 +4,9 @@
 // passes over any that come before the end of a cut copy's Content-Length, if that happens to be
 // where a later message ends. But a whole message can have such text in it too, as a patch does, so
 // it only counts if something shows that the copy was cut there.
+//
+// The reader can also end a cut copy too soon, at a From line of its own. `find_own_size` undoes
+// that.
 import extra/mbox
 import extra/mime
 import ./fragments { Fragment }
@@ -26,10 +29,32 @@ pub data Hidden {
 // Whether a message is worth passing to `find_hidden`. Few are.
 pub fn may_hide_messages(bytes: [u8]) -> Bool { not find_candidates(bytes, 0).is_empty() }
 
-// `stored` is what the reader took for one message, with its separator line. `copies_of` returns
-// the copies that all the archives have of a message.
-pub fn find_hidden<E>(stored: [u8], copies_of: fn(Identity) -> List<Readings> fails E) -> Hidden {
-  pieces = split(stored)
+// Whether a message is worth passing to `find_own_size`, as one of the others.
+pub fn has_from_line(bytes: [u8]) -> Bool {
+  bytes.contains("\nFrom ") or bytes.contains("\n>From ")
+}
+
+// `stored` starts with a copy that was taken to end at `end`, and has what follows it in its
+// archive. Returns where the last separator from there on ends that one of its `others` has too.
+pub fn find_own_size(stored: [u8], end: Size, others: [Readings]) -> Size? {
+  starts = find_candidates(stored, end)
+  line = first_line(stored[try starts.first()..])
+  counts = others
+    .filter(other => other[0].bytes.contains(line))
+    .map(other => count_shared_lines(other, stored, starts))
+
+  last = try starts[..try counts.max()].last()
+  last + stored[last..].find_or_end('\n')
+}
+
+// `stored` is what was taken for one message, with its separator line. Its first `own_size` bytes
+// hide nothing. `copies_of` returns the copies that all the archives have of a message.
+pub fn find_hidden<E>(
+  stored: [u8],
+  own_size: Size,
+  copies_of: fn(Identity) -> List<Readings> fails E,
+) -> Hidden {
+  pieces = split(stored, own_size)
   last = pieces.last() else return Hidden {}
 
   var hidden = Hidden {}
@@ -46,6 +71,12 @@ pub fn find_hidden<E>(stored: [u8], copies_of: fn(Identity) -> List<Readings> fa
     if copies_of(piece.identity).any(other => piece.is_cut_from(other, next)) {
       hidden.starts.push(next.start)
       continue
+    }
+
+    // The next pieces may be the copy's own, if another has them too and shows a cut after them.
+    if at == 1 and pieces.size > 2 {
+      cut = find_shown_cut(stored, piece, pieces[at..], copies_of(piece.identity))
+      if cut is some(start) and start > next.start { return find_hidden(stored, start, copies_of) }
     }
 
     if piece.is_closed_in(last) { break }
@@ -70,14 +101,10 @@ pub fn find_hidden<E>(stored: [u8], copies_of: fn(Identity) -> List<Readings> fa
 // boundary and its `others` can show a cut. It starts with `first`, and the `later` pieces are
 // inside it. This only finds the first hidden message, as the rest are listed again from there.
 fn find_in_fitting(stored: [u8], first: Piece, later: [Piece], others: [Readings]) -> Hidden {
-  starts: List<Size> = later.map(piece => piece.start - first.start)
-  cuts = others.filter_map(other => {
-    next = try later.get(count_shared_lines(other, stored[first.start..], starts))
-    overlap = try Overlap.of(readings.read_as_one(stored[first.start..next.start]), other)
-    if overlap.goes_on_differently(next) { next.start } else { none }
-  })
+  if find_shown_cut(stored, first, later, others) is some(start) {
+    return Hidden { start_in_fitting: start }
+  }
 
-  if cuts.min() is some(start) { return Hidden { start_in_fitting: start } }
   if first.is_closed_in(later[later.size - 1]) { return Hidden {} }
 
   next = later.first_where(piece => piece.has_id()) else return Hidden {}
@@ -88,19 +115,37 @@ fn find_in_fitting(stored: [u8], first: Piece, later: [Piece], others: [Readings
   }
 }
 
+// Returns the start of the first later piece where another copy goes on differently, after agreeing
+// with all that comes before it.
+fn find_shown_cut(stored: [u8], first: Piece, later: [Piece], others: [Readings]) -> Size? {
+  starts: List<Size> = later.map(piece => piece.start - first.start)
+  cuts = others.filter_map(other => {
+    next = try later.get(count_shared_lines(other, stored[first.start..], starts))
+    overlap = try Overlap.of(readings.read_as_one(stored[first.start..next.start]), other)
+    if overlap.goes_on_differently(next) { next.start } else { none }
+  })
+
+  cuts.min()
+}
+
 // What's stored from one thing that looks like a separator to the next, read as a message.
 type Piece { start: Size, stored: [u8], readings: Readings, identity: Identity, boundary: Text? }
 
-// Returns none unless that's one message.
+// Returns none unless that's one message. Only the first can have From lines of its own.
 fn Piece.of(stored: [u8], start: Size, end: Size) -> Piece? {
-  found = try readings.read(stored[start..end])
+  found = if start == 0 {
+    readings.read_as_one(stored[..end])
+  } else {
+    try readings.read(stored[start..end])
+  }
+
   identity = Identity.of(found[0].bytes)
   boundary = mime.Headers.parse(found[0].bytes).param_lossy("Content-Type", "boundary")
   Piece { start, stored: stored[start..end], readings: found, identity, boundary }
 }
 
-fn split(stored: [u8]) -> List<Piece> {
-  ends = find_candidates(stored, stored.find_or_end('\n')) + [stored.size]
+fn split(stored: [u8], own_size: Size) -> List<Piece> {
+  ends = find_candidates(stored, max(stored.find_or_end('\n'), own_size)) + [stored.size]
   var pieces = List<Piece>(), start: Size = 0
   for at, end in ends {
     // In mid-line, a separator also has to have a Message-ID after it.
@@ -188,8 +233,11 @@ fn Overlap.of_pair(pair: [Fragment]) -> Overlap? {
 
 // Whether the other copy goes on with something other than the next piece's separator line.
 fn Overlap.goes_on_differently(self, next: Piece) -> Bool {
-  rest = @other[min(@own.size, @other.size)..].trim_start_chars(before_separator)
-  not first_line(next.stored).starts_with(first_line(rest))
+  line = first_line(@other[min(@own.size, @other.size)..].trim_start_chars(before_separator))
+
+  // It may itself be cut in that line, with more mail straight after.
+  end = find_candidates(line, min(1, line.size)).first() else line.size
+  not first_line(next.stored).starts_with(line[..end])
 }
 
 const before_separator = ascii_set("\r\n>")
@@ -208,8 +256,12 @@ fn has_line(other: Readings, stored: [u8], start: Size) -> Bool {
   after = stored[start..].cut('\n').1 else []
   own = readings.read_as_one(stored[..stored.size - after.size])
   overlap = Overlap.of(own, other) else return false
+  if overlap.own.is_empty() { return false }  // It's cut in its header, and was set aside.
+
   rest = overlap.other.strip_prefix(overlap.own.trim_end_chars(line_ending)) else return false
-  first_line(rest).is_empty()
+
+  // The stored line may have been cut and then ended, if nothing comes before the next separator.
+  first_line(rest).is_empty() or "From ".starts_with(after.trim_start().first_items("From ".size))
 }
 
 fn Piece.has_id(self) -> Bool { @identity is :message_id(_) }
