@@ -1,11 +1,9 @@
 # Notes
 
 ## Open questions about the spec
-- **May `--replace` replace one of the archives that the run reads?** It may not, even if that's the
-  last result, since rule 6 outranks the option. The run stops with exit code 2, whichever path or
-  link leads to that file. So adding a disk to a result, without its old archives, takes a new name.
-- **What does `--replace` do to a symbolic link?** The new archive takes the link's place, and the
-  file that it led to isn't changed. So it's saved on the link's disk, and not on that file's.
+- **Is a closing boundary a sign that a copy ends there, though its length fits more?** It's taken for
+  one if a separator and a Message-ID come straight after it, as the length is then probably too long.
+  So mail that's pasted just there is split off, unless a quoted copy has it too.
 
 ## Rules that must always hold
 1. No byte is made up: each byte of a rebuilt message is in some copy, at the same offset.
@@ -118,6 +116,10 @@
   first message is written and after its last. If it isn't, the message mentions the option.
 - With `--replace`, at those same times, the name may also hold any regular file but one of the
   archives, even a read-only one. A folder, a pipe or a device stops the run, as does a link to one.
+- `--replace` never replaces one of the archives, even the last result, whichever path or link leads to
+  it. The run stops with exit code 2.
+- If `--out` is a symbolic link, `--replace` puts the new archive in the link's place, on the link's
+  disk. The file that it led to isn't changed.
 - The new archive takes nothing from the file that it replaces, not even its mode or its owner. Any
   other hard link to that file keeps the old contents.
 - A save removes the hidden `.NAME.….saving~` file that a killed run left beside `--out`. So if an

@@ -1,4 +1,7 @@
 # Reviews
+Bugs 2 and 3 of the first review, and 1 and 3 of the second, have since been fixed. README.md gives the
+rest as known limits. The owner has settled all the questions. The second review's first two became
+rules in NOTES.md, and the others stand as they're described here.
 
 ## 2027-01-07, of ed60c5c
 I ran the built program on about 40,000 generated sets of three archives, in four styles with either
