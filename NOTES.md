@@ -83,15 +83,15 @@
   another copy goes on differently there, or if a Message-ID follows it and the cut copy's closing
   boundary doesn't. Otherwise it stays in the body. If the copy has no parts and a Message-ID
   follows, there's a warning on standard error.
-- The other copy may be from another program, with or without `--by-body`, if the option would line
-  it up with the cut one. If that's cut in its header, the other only needs a whole header.
-- In a copy whose length fits, only its own other copies and its own boundary are such signs. A
-  message inside it is none, even one that has parts or looks cut. Nor is a closing boundary that has
-  more text after it. With no such length, mail that's pasted in mid-line may be split off.
 - A message with any copy that gets that warning is incomplete, and the two stay joined. That's the
   last of its problems, and alone it adds no "missing:" line.
-- A message with 512 or more zeros in a row gets one problem for that, after any others but that one.
-  Alone it adds no "missing:" line. Only saved bytes count, so not those past a dispute.
+- The copy that shows a cut may be from another program, with or without `--by-body`, if the option
+  would line it up with the cut one. If that's cut in its header, the other only needs a whole header.
+- In a copy whose length fits, only its own other copies and its own boundary can show a cut. A
+  message inside it can't, even one that has parts or looks cut. Nor can a closing boundary that has
+  more text after it. With no such length, mail that's pasted in mid-line may be split off.
+- A message with 512 or more zeros in a row gets one problem for that, after any others except that it
+  may have another inside it. Alone it adds no "missing:" line. Bytes past a dispute don't count.
 - A separator in mid-line only counts if it has a date, a Message-ID follows, and there's more than
   ">" before it. After a copy that's cut before its own Message-ID, it's enough that the next message
   agrees with another of its copies.
