@@ -1,10 +1,5 @@
 # Notes
 
-## Open questions about the spec
-- **Is a closing boundary a sign that a copy ends there, though its length fits more?** It's taken for
-  one if a separator and a Message-ID come straight after it, as the length is then probably too long.
-  So mail that's pasted just there is split off, unless a quoted copy has it too.
-
 ## Rules that must always hold
 1. No byte is made up: each byte of a rebuilt message is in some copy, at the same offset.
 2. Nothing is guessed: every copy that covers an offset has the same byte there, so a rebuilt
@@ -88,8 +83,11 @@
 - The copy that shows a cut may be from another program, with or without `--by-body`, if the option
   would line it up with the cut one. If that's cut in its header, the other only needs a whole header.
 - In a copy whose length fits, only its own other copies and its own boundary can show a cut. A
-  message inside it can't, even one that has parts or looks cut. Nor can a closing boundary that has
-  more text after it. With no such length, mail that's pasted in mid-line may be split off.
+  message inside it can't, even one that has parts or looks cut. With no such length, mail that's
+  pasted in mid-line may be split off.
+- A copy whose length fits still ends at its own closing boundary if a separator and a Message-ID come
+  straight after that, as the length is then probably too long. So mail that's pasted just there is
+  split off, unless a quoted copy has it too. A closing boundary with more text after it shows nothing.
 - A message with 512 or more zeros in a row gets one problem for that, after any others except that it
   may have another inside it. Alone it adds no "missing:" line. Bytes past a dispute don't count.
 - A separator in mid-line only counts if it has a date, a Message-ID follows, and there's more than
