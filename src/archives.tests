@@ -1,9 +1,9 @@
 import system { FakeDisk }
+import ./samples { monday }
 
 with Fs, Disk, FileInfo, FileControl = FakeDisk.new()
 
-const separator = "From ann@example.com Mon Jan  6 09:00:00 2020\n"
-const stored = "{separator}Message-ID: <1>\n\nSee you at noon.\n\n"
+const stored = "{monday}Message-ID: <1>\n\nSee you at noon.\n\n"
 
 test "an archive that changes between the two passes is refused" {
   io.save("a", stored)
@@ -25,8 +25,8 @@ test "an archive that changes between the two passes is refused" {
 
 // Counts the reads of the archive that come before its first message is handed over.
 fn reads_for_first_message(header: Str) -> Int {
-  rest = "{separator}To: c\n\n{"x".repeat(1000)}\n\n".repeat(2000)
-  io.save("a", "{separator}{header}\nhi\n\n{rest}")
+  rest = "{monday}To: c\n\n{"x".repeat(1000)}\n\n".repeat(2000)
+  io.save("a", "{monday}{header}\nhi\n\n{rest}")
   file = io.open("a")
   before = count_reads()
   var reads = 0

@@ -1,6 +1,8 @@
+import ./samples { fragment_of }
+
 // Shows the copy with a bar before its doubtful ending.
 fn marked(stored: Str) -> Text {
-  fragment = Fragment.of(mbox.Message { bytes: copy stored.bytes })
+  fragment = fragment_of(stored)
   "{fragment.sure_bytes().utf8_lossy()}|{fragment.bytes[fragment.sure_size..].utf8_lossy()}"
 }
 
@@ -56,7 +58,7 @@ test "the longest doubtful ending is a field's name and a From line, each cut an
 
 // Shows the copy's body with a bar where its sure bytes end, and another where its likely ones do.
 fn marked_body(header: Str, stored: Str) -> Text {
-  body = Fragment.of(mbox.Message { bytes: concat([header, stored]) }).body(header.size)
+  body = fragment_of("{header}{stored}").body(header.size)
   text = body.bytes.utf8_lossy()
   "{text[..body.sure_size]}|{text[body.sure_size..body.likely_size]}|{text[body.likely_size..]}"
 }

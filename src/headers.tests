@@ -1,8 +1,6 @@
-import extra/mbox
+import ./samples { fragment_of }
 
-fn header_of(stored: Str) -> Header? {
-  Header.of(Fragment.of(mbox.Message { bytes: copy stored.bytes }))
-}
+fn header_of(stored: Str) -> Header? { Header.of(fragment_of(stored)) }
 
 fn with_fields(fields: Str) -> Header { header_of("{fields}\nhi\n") else panic("it's whole") }
 

@@ -1,13 +1,12 @@
 import ./flaws { find_flaws }
-
-const separator = "From ann@example.com Mon Jan  6 09:00:00 2020\n"
+import ./samples { monday }
 
 // `lead` is none if the first try stands.
 data Tried { text: Text, is_disputed: Bool = false, lead: Size? }
 
 // Each copy is the last thing in its archive.
 fn read_all(stored: [Text]) -> List<Readings> {
-  stored.map(one => readings.read("{separator}{one}") else panic("it's one message"))
+  stored.map(one => readings.read("{monday}{one}") else panic("it's one message"))
 }
 
 fn tried(stored: [Text]) -> Tried {

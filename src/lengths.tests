@@ -1,6 +1,6 @@
-const separator = "From ann@example.com Mon Jan  6 09:00:00 2020\n"
+import ./samples { monday }
 
-fn lengths_in(message: Str) -> List<Length> { find_lengths("{separator}{message}") }
+fn lengths_in(message: Str) -> List<Length> { find_lengths("{monday}{message}") }
 
 test "a length fits if it ends at its copy's end, or at the empty line there" {
   size = each(0..=12)
@@ -16,7 +16,7 @@ test "only a number in the header is a length" {
 }
 
 test "a length may be huge, repeated, or after an old From line" {
-  start = each("", ">{separator}", ">>{separator} more\n>{separator}")
+  start = each("", ">{monday}", ">>{monday} more\n>{monday}")
   lengths = lengths_in("{start}Content-Length: {"9".repeat(30)}\nContent-Length: 20 \n\nhi\n\n")
   expect lengths.size == 2 and lengths[0].size > 1 << 40 and lengths[1].size == 20
 }

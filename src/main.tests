@@ -7,9 +7,7 @@ import server/scenarios {
   set_disk_fault, start_command, wait, write_file,
 }
 import ./model { Separator }
-
-const monday = "From ann@example.com Mon Jan  6 09:00:00 2020\n"
-const tuesday = "From bob@example.com Tue Jan  7 09:00:00 2020\n"
+import ./samples { archive_of, crlf, monday, tuesday }
 
 // Runs a test's commands on a machine that has the archives a and b.
 fn with_archives(a: Str, b: Str, scene: fn()) {
@@ -230,9 +228,6 @@ fn expect_run(a: Str, b: Str, expected: CommandResult, saved: [Text]) {
     expect read_file("new") == archive_of(saved)
   })
 }
-
-// An archive of these messages, which are already quoted.
-fn archive_of(messages: [Text]) -> Text { messages.map(message => "{monday}{message}\n").join("") }
 
 test "a body that's shorter than its Content-Length is incomplete" with scenarios {
   report = """
@@ -822,8 +817,6 @@ test "no run changes an archive, whatever an earlier one left and however that's
 }
 
 // ## Joining by body
-
-fn crlf(text: Str) -> Text { text.replace("\n", "\r\n") }
 
 // Runs the program on the named archives. `saved` has the messages that the new one should hold.
 fn expect_joined(files: [(Text, Text)], command: Str, code: u8, report: Str, saved: [Text]) {

@@ -1,7 +1,6 @@
-import extra/mbox
 import ./flaws { find_flaws }
-import ./fragments { Fragment }
 import ./rebuild { rebuild }
+import ./samples { fragment_of }
 
 const letter = """
   Subject: Minutes
@@ -34,7 +33,7 @@ const pieces = "the other pieces that the message was sent in"
 fn cut_before(text: Str) -> Text { letter.cut_text(text).0 }
 
 fn gaps_in(stored: [Text]) -> List<Text> {
-  fragments = stored.map(one => Fragment.of(mbox.Message { bytes: copy one.bytes }))
+  fragments = stored.map(one => fragment_of(one))
   rebuilt = rebuild(fragments)
   find_gaps(rebuilt, find_flaws(rebuilt.bytes, rebuilt.is_disputed)).map(gap => gap.description())
 }

@@ -1,8 +1,7 @@
-import extra/mbox
+import ./samples { fragment_of }
 
 fn rebuilt(stored: [Text]) -> (Text, Bool) {
-  fragments = stored.map(one => Fragment.of(mbox.Message { bytes: copy one.bytes }))
-  result = rebuild(fragments)
+  result = rebuild(stored.map(one => fragment_of(one)))
   (result.bytes.utf8_lossy(), result.is_disputed)
 }
 

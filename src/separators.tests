@@ -1,5 +1,5 @@
-const monday = "From ann@example.com Mon Jan  6 09:00:00 2020\n"
-const tuesday = "From bob@example.com Tue Jan  7 09:00:00 2020\n"
+import ./samples { crlf, monday, tuesday }
+
 const plain = "{monday}Message-ID: <1>\n"
 const multipart = "{plain}Content-Type: multipart/mixed; boundary=b\n"
 const second = "{tuesday}Message-ID: <2>\n\ntwo\n"
@@ -102,9 +102,9 @@ test "another program's copy shows nothing unless --by-body would line it up" {
 
 test "it also shows where a message starts, unless it has the same doubtful header" {
   stored = "{monday}Received: by exa{second}\n"
-  expect hidden_in(stored, [second.replace("\n", "\r\n")]) == [tuesday]
-  expect hidden_in(stored, [stored.replace("\n", "\r\n")]) == ["?"]
+  expect hidden_in(stored, [crlf(second)]) == [tuesday]
+  expect hidden_in(stored, [crlf(stored)]) == ["?"]
 
   after_id = "{plain}Received: by exa{second}\n"
-  expect hidden_in(after_id, [after_id.replace("\n", "\r\n")]) == ["?"]
+  expect hidden_in(after_id, [crlf(after_id)]) == ["?"]
 }
