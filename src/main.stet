@@ -69,7 +69,7 @@ spec fn spares_archives(path: Path) -> Bool {
     and every archive in sources { is_draft_of(archive.path, options.out) returned false }
 }
 
-fn main() -> u8 {
+pub fn main() -> u8 {
   // The exit code tells the truth about the report, and it's that report that's printed.
   claim every reassemble(_, _, _) returned report {
     result == 3 or result == if report.incomplete == 0 { 0 } else { 1 }

@@ -7,73 +7,64 @@ import server/scenarios {
   set_disk_fault, start_command, wait, write_file,
 }
 import ./model { Separator }
+import ./runs/helpers { expect_run, take_saved, with_archives }
 import ./samples { archive_of, crlf, monday, tuesday }
 
-// Runs a test's commands on a machine that has the archives a and b.
-fn with_archives(a: Str, b: Str, scene: fn()) {
-  scenarios.run(main, autostart: false, files: [("a", a.bytes), ("b", b.bytes)], scene)
-}
-
-fn expect_archive(a: Str, b: Str, expected: Str) {
-  with_archives(a, b, () => {
-    expect run_command("a b -o ab") == run_command("b a b -o ba")
-    expect read_file("ab") == expected
-    expect read_file("ba") == expected
-  })
-}
-
 test "each message comes from the archive that has more of it, oldest first" with scenarios {
-  expect_archive(
-    "{tuesday}Message-ID: <1>\n\none\n>From me\n\n{tuesday}Message-ID: <2>\n\ntw",
-    "{monday}Message-ID: <2>\nStatus: RO\n\ntwo\n\n{tuesday}Message-ID: <1>\n\non\n\n",
-    "{monday}Message-ID: <2>\n\ntwo\n\n{tuesday}Message-ID: <1>\n\none\n>From me\n\n",
+  expect_run(
+    [
+      "{tuesday}Message-ID: <1>\n\none\n>From me\n\n{tuesday}Message-ID: <2>\n\ntw",
+      "{monday}Message-ID: <2>\nStatus: RO\n\ntwo\n\n{tuesday}Message-ID: <1>\n\non\n\n",
+    ],
+    saved: "{monday}Message-ID: <2>\n\ntwo\n\n{tuesday}Message-ID: <1>\n\none\n>From me\n\n",
   )
 }
 
 test "a disputed message ends at the dispute" with scenarios {
-  expect_archive(
-    "{monday}Message-ID: <1>\n\ncafe au lait\n\n",
-    "{monday}Message-ID: <1>\n\ncaf=C3=A9 au lait\n\n",
-    "{monday}Message-ID: <1>\n\ncaf\n\n",
+  expect_run(
+    [
+      "{monday}Message-ID: <1>\n\ncafe au lait\n\n",
+      "{monday}Message-ID: <1>\n\ncaf=C3=A9 au lait\n\n",
+    ],
+    saved: "{monday}Message-ID: <1>\n\ncaf\n\n",
   )
 }
 
 test "the date that's given to an undated message doesn't replace its real one" with scenarios {
   whole = "{monday}Message-ID: <1>\n\nhello\n\n"
-  expect_archive("From - Thu Jan  1 00:00:00 1970\nMessage-ID: <1>\n\nhel\n\n", whole, whole)
+  expect_run(["From - Thu Jan  1 00:00:00 1970\nMessage-ID: <1>\n\nhel\n\n", whole], saved: whole)
 }
 
 test "mail with no Message-ID is kept, once" with scenarios {
-  expect_archive(
-    "{monday}To: c\n\none\n\n{tuesday}To: c\n\ntwo\n\n",
-    "{monday}To: c\nStatus: O\n\none\n\n",
-    "{monday}To: c\n\none\n\n{tuesday}To: c\n\ntwo\n\n",
+  expect_run(
+    ["{monday}To: c\n\none\n\n{tuesday}To: c\n\ntwo\n\n", "{monday}To: c\nStatus: O\n\none\n\n"],
+    saved: "{monday}To: c\n\none\n\n{tuesday}To: c\n\ntwo\n\n",
   )
 }
 
 test "a folder's own data isn't mail, and an archive may be empty" with scenarios {
   folder_data = "X-IMAP: 1 2\nSubject: DON'T DELETE THIS MESSAGE -- FOLDER INTERNAL DATA\n\nhi\n\n"
-  expect_archive("{monday}{folder_data}", "", "")
+  expect_run(["{monday}{folder_data}", ""], saved: "")
 
   // Anywhere else, it's a message that someone sent.
   archive = "{monday}To: c\n\nhi\n\n{tuesday}{folder_data}"
-  expect_archive(archive, "", archive)
+  expect_run([archive, ""], saved: archive)
 }
 
 test "mail with an X-IMAP field isn't taken for a folder's own data" with scenarios {
   archive = "{monday}Message-ID: <1>\nX-IMAP: yes\nSubject: Lunch\n\nhi\n\n"
-  expect_archive(archive, "", archive)
+  expect_run([archive, ""], saved: archive)
 }
 
 test "a message that starts with an old From line is matched, even with a Content-Length"
     with scenarios {
   start = "{monday}>{tuesday}Message-ID: <1>\n"
-  expect_archive("{start}Content-Length: 6\n\nhello\n\n", "{start}\nhel", "{start}\nhello\n\n")
+  expect_run(["{start}Content-Length: 6\n\nhello\n\n", "{start}\nhel"], saved: "{start}\nhello\n\n")
 }
 
 test "a long last line isn't taken for a separator, wherever it says From" with scenarios {
   message = "{monday}To: c\n\nxFrom {"y".repeat(each(994..=996))}"
-  expect_archive(message, "", "{message}\n\n")
+  expect_run([message, ""], saved: "{message}\n\n")
 }
 
 test "a separator line that's cut off isn't added to the message before it" with scenarios {
@@ -125,7 +116,7 @@ test "what an archive wrote just before a cut is no dispute once the line is end
     "{whole.cut_text("om me").0}\n\n",
     "{whole.cut_text("lo\n").0}\n\nFr",
   )
-  expect_archive(cut, whole, whole.replace("Status: RO\n", ""))
+  expect_run([cut, whole], saved: whole.replace("Status: RO\n", ""))
 }
 
 test "a cut is no dispute when it decides whether a Content-Length fits" with scenarios {
@@ -159,17 +150,16 @@ test "a cut copy's Content-Length doesn't take in the next message" with scenari
   second = "{tuesday}Message-ID: <2>\n\ntwo\n"
   body = "one\n{"x".repeat(second.size)}\n"
   start = "{monday}Message-ID: <1>\nContent-Length: {body.size}\n\n"
-  expect_archive(
-    "{start}one\n\n{second}\n",
-    "{start}{body}\n",
-    "{monday}Message-ID: <1>\n\n{body}\n{second}\n",
+  expect_run(
+    ["{start}one\n\n{second}\n", "{start}{body}\n"],
+    saved: "{monday}Message-ID: <1>\n\n{body}\n{second}\n",
   )
 }
 
 test "mail that's added straight after a cut isn't part of the cut line" with scenarios {
   first = "{monday}Message-ID: <1>\n\nhello\n\n"
   second = "{tuesday}Message-ID: <2>\n\ntwo\n\n"
-  expect_archive("{first.cut_text("lo").0}{second}", first, "{first}{second}")
+  expect_run(["{first.cut_text("lo").0}{second}", first], saved: "{first}{second}")
 }
 
 test "a message that may be hidden in another is kept there, with a warning" with scenarios {
@@ -221,14 +211,6 @@ test "the report says what each copy gave, what's disputed and what's missing" w
   })
 }
 
-// Runs the program on the archives a and b. `saved` has the messages that the new one should hold.
-fn expect_run(a: Str, b: Str, expected: CommandResult, saved: [Text]) {
-  with_archives(a, b, () => {
-    expect run_command("a b --out new") == expected
-    expect read_file("new") == archive_of(saved)
-  })
-}
-
 test "a body that's shorter than its Content-Length is incomplete" with scenarios {
   report = """
     <1@x>: incomplete, 28 bytes
@@ -246,13 +228,18 @@ test "a body that's shorter than its Content-Length is incomplete" with scenario
 
     """
   expect_run(
-    archive_of([
-      "Message-ID: <1@x>\nContent-Length: 20\n\nDear Ann\n",
-      "Message-ID: <2@x>\nContent-Length: 500\n\nDear Bob\n",
+    [
+      archive_of([
+        "Message-ID: <1@x>\nContent-Length: 20\n\nDear Ann\n",
+        "Message-ID: <2@x>\nContent-Length: 500\n\nDear Bob\n",
+      ]),
+      archive_of(["Message-ID: <2@x>\n\nDear Bob\nHello\n"]),
+    ],
+    saved: archive_of([
+      "Message-ID: <1@x>\n\nDear Ann\n",
+      "Message-ID: <2@x>\n\nDear Bob\nHello\n",
     ]),
-    archive_of(["Message-ID: <2@x>\n\nDear Bob\nHello\n"]),
-    CommandResult { exit_code: 1, stdout: report },
-    ["Message-ID: <1@x>\n\nDear Ann\n", "Message-ID: <2@x>\n\nDear Bob\nHello\n"],
+    result: CommandResult { exit_code: 1, stdout: report },
   )
 }
 
@@ -278,23 +265,25 @@ test "a Content-Length shows no cut if it's met, outdone, on a multipart or not 
 
     """
   expect_run(
-    archive_of([
-      "Message-ID: <1@x>\nContent-Length: 15\n\nDear Ann\n",
-      "Message-ID: <2@x>\nContent-Length: 900\n\nDear Bob\n",
-      "{multipart}Content-Length: 900\n\n--b\n\nhi\n--b--\n",
-      "Message-ID: <4@x>\nContent-Length: lots\n\nDear Dee\n",
-    ]),
-    archive_of([
-      "Message-ID: <1@x>\n\nDear Ann\nHello\n",
-      "Message-ID: <2@x>\nContent-Length: 9\n\nDear Bob\n",
-    ]),
-    CommandResult { stdout: report },
     [
+      archive_of([
+        "Message-ID: <1@x>\nContent-Length: 15\n\nDear Ann\n",
+        "Message-ID: <2@x>\nContent-Length: 900\n\nDear Bob\n",
+        "{multipart}Content-Length: 900\n\n--b\n\nhi\n--b--\n",
+        "Message-ID: <4@x>\nContent-Length: lots\n\nDear Dee\n",
+      ]),
+      archive_of([
+        "Message-ID: <1@x>\n\nDear Ann\nHello\n",
+        "Message-ID: <2@x>\nContent-Length: 9\n\nDear Bob\n",
+      ]),
+    ],
+    saved: archive_of([
       "Message-ID: <1@x>\n\nDear Ann\nHello\n",
       "Message-ID: <2@x>\n\nDear Bob\n",
       "{multipart}\n--b\n\nhi\n--b--\n",
       "Message-ID: <4@x>\n\nDear Dee\n",
-    ],
+    ]),
+    result: CommandResult { stdout: report },
   )
 }
 
@@ -320,12 +309,16 @@ test "an archive that ends in zero bytes stops where they begin" with scenarios 
     """
   cut_warning = "reassemble: c is cut off in the From line of a message\n"
   warnings = "{zeros_warning("a")}{zeros_warning("c")}{cut_warning}{zeros_warning("d")}"
-  with_archives("{monday}{ann.trim_suffix("n\n")}{zeros(40)}", archive_of([ann]), () => {
-    write_file("c", "{archive_of([bob])}From a@x Mo{zeros(1200)}")
-    write_file("d", zeros(16))
-    expect run_command("a b c d --out new") == CommandResult { stdout: report, stderr: warnings }
-    expect read_file("new") == archive_of([ann, bob])
-  })
+  expect_run(
+    [
+      "{monday}{ann.trim_suffix("n\n")}{zeros(40)}",
+      archive_of([ann]),
+      "{archive_of([bob])}From a@x Mo{zeros(1200)}",
+      zeros(16),
+    ],
+    saved: archive_of([ann, bob]),
+    result: CommandResult { stdout: report, stderr: warnings },
+  )
 }
 
 test "zero bytes anywhere else are the copy's own" with scenarios {
@@ -342,10 +335,12 @@ test "zero bytes anywhere else are the copy's own" with scenarios {
 
     """
   expect_run(
-    archive_of(["Message-ID: <1@x>\n\nDear {zeros(2)}n\n"]) + zeros(8),
-    archive_of(["Message-ID: <1@x>\n\nDear Ann\n"]),
-    CommandResult { exit_code: 1, stdout: report, stderr: zeros_warning("a") },
-    ["Message-ID: <1@x>\n\nDear \n"],
+    [
+      archive_of(["Message-ID: <1@x>\n\nDear {zeros(2)}n\n"]) + zeros(8),
+      archive_of(["Message-ID: <1@x>\n\nDear Ann\n"]),
+    ],
+    saved: archive_of(["Message-ID: <1@x>\n\nDear \n"]),
+    result: CommandResult { exit_code: 1, stdout: report, stderr: zeros_warning("a") },
   )
 }
 
@@ -358,7 +353,7 @@ test "a message that may have another inside it is incomplete" with scenarios {
     + "\n1 message: 0 complete, 1 incomplete\n"
   warning = "reassemble: a #1 may be a cut message with another inside it\n"
   expected = CommandResult { exit_code: 1, stdout: report, stderr: warning }
-  expect_run(archive_of([joined]), "", expected, [joined])
+  expect_run([archive_of([joined]), ""], saved: archive_of([joined]), result: expected)
 }
 
 test "that comes after its other problems, and before what they show to be missing" with scenarios {
@@ -391,7 +386,10 @@ test "a message with 512 zeros in a row is incomplete, and is saved just the sam
     2 messages: 1 complete, 1 incomplete
 
     """
-  expect_run(archive_of(messages), "", CommandResult { exit_code: 1, stdout: report }, messages)
+  expect_run([archive_of(messages), ""], saved: archive_of(messages), result: CommandResult {
+    exit_code: 1,
+    stdout: report,
+  })
 }
 
 test "zeros are its last problem, unless it may have another inside it" with scenarios {
@@ -427,7 +425,9 @@ test "messages whose IDs differ only in parentheses aren't merged" with scenario
     3 messages: 3 complete, 0 incomplete
 
     """
-  expect_run(archive_of(messages), "", CommandResult { stdout: report }, messages)
+  expect_run([archive_of(messages), ""], saved: archive_of(messages), result: CommandResult {
+    stdout: report,
+  })
 }
 
 test "a finished last line of F is the copy's own, though a quoted one gives way" with scenarios {
@@ -448,10 +448,12 @@ test "a finished last line of F is the copy's own, though a quoted one gives way
 
     """
   expect_run(
-    archive_of(["Message-ID: <1@x>\n\nGrade:\nF\n", "Message-ID: <2@x>\n\nHello\n>Fro\n"]),
-    archive_of(["Message-ID: <1@x>\n\nGrade:\nA\n", "Message-ID: <2@x>\n\nHello\n>From me\n"]),
-    CommandResult { exit_code: 1, stdout: report },
-    ["Message-ID: <1@x>\n\nGrade:\n", "Message-ID: <2@x>\n\nHello\n>From me\n"],
+    [
+      archive_of(["Message-ID: <1@x>\n\nGrade:\nF\n", "Message-ID: <2@x>\n\nHello\n>Fro\n"]),
+      archive_of(["Message-ID: <1@x>\n\nGrade:\nA\n", "Message-ID: <2@x>\n\nHello\n>From me\n"]),
+    ],
+    saved: archive_of(["Message-ID: <1@x>\n\nGrade:\n", "Message-ID: <2@x>\n\nHello\n>From me\n"]),
+    result: CommandResult { exit_code: 1, stdout: report },
   )
 }
 
@@ -615,15 +617,18 @@ test "an incomplete result replaces a file too, and that needn't be an mbox" wit
 
 test "a run with --by-body replaces an empty result" with scenarios {
   gmail = "X-GM-THRID: 7\nMessage-ID: <1@x>\nSubject: hi\n\nHello,\nsee you at noon.\n"
-  files: List<(Text, Text)> = [("gmail", archive_of([gmail])), ("server", cut_note), ("new", "")]
   report = """
     <1@x>: complete, 69 bytes
-      gmail #1: contributed 24 of its 24 body bytes, 10 found in no other copy
-      server #1: contributed 14 of its 14 body bytes
-      lined up by body, with the header and line endings of gmail #1
+      a #1: contributed 24 of its 24 body bytes, 10 found in no other copy
+      b #1: contributed 14 of its 14 body bytes
+      lined up by body, with the header and line endings of a #1
     {one_complete}
     """
-  expect_joined(files, "gmail server --by-body --replace -o new", 0, report, [gmail])
+  with_archives(archive_of([gmail]), cut_note, () => {
+    write_file("new", "")
+    expect run_command("a b --by-body --replace -o new") == CommandResult { stdout: report }
+    expect take_saved() == [gmail]
+  })
 }
 
 test "a folder isn't replaced" with scenarios {
@@ -818,26 +823,18 @@ test "no run changes an archive, whatever an earlier one left and however that's
 
 // ## Joining by body
 
-// Runs the program on the named archives. `saved` has the messages that the new one should hold.
-fn expect_joined(files: [(Text, Text)], command: Str, code: u8, report: Str, saved: [Text]) {
-  with_archives("", "", () => {
-    for (name, archive) in files { write_file(name, archive) }
-    expect run_command(command) == CommandResult { exit_code: code, stdout: report }
-    messages = mbox.parse(read_file("new") else panic("it's saved"))
-    expect messages.map(message => message.bytes.utf8_lossy()) == saved
-  })
-}
-
 const from_gmail =
   "X-Gmail-Labels: Inbox,Deeds 2020\nMessage-ID: <1@x>\nSubject: hi\n\n" + "Dear Ann\nso long\n"
 
-fn three_programs() -> List<(Text, Text)> {
+const three_programs: List<Text> = ["gmail", "laptop", "server"]
+
+fn three_archives() -> List<Text> {
   from_server = "Received: by one\nReceived: by two\nMessage-ID: <1@x>\nSubject: hi\nStatus: RO\n"
     + "Lines: 2\n\nDear An\n"
   [
-    ("gmail", crlf(archive_of([from_gmail]))),
-    ("laptop", "{monday}Return-Path: <a@x>\nMessage-ID: <1@x>\nSubj"),
-    ("server", archive_of([from_server])),
+    crlf(archive_of([from_gmail])),
+    "{monday}Return-Path: <a@x>\nMessage-ID: <1@x>\nSubj",
+    archive_of([from_server]),
   ]
 }
 
@@ -853,8 +850,13 @@ test "copies that different programs stored are joined by their bodies" with sce
     1 message: 1 complete, 0 incomplete
 
     """
-  command = "server laptop gmail --by-body --out new"
-  expect_joined(three_programs(), command, 0, report, [crlf(from_gmail)])
+  expect_run(
+    three_archives(),
+    saved: archive_of([crlf(from_gmail)]),
+    result: CommandResult { stdout: report },
+    option: "--by-body",
+    names: three_programs,
+  )
 }
 
 test "without the option, they're disputed in their first lines" with scenarios {
@@ -873,7 +875,12 @@ test "without the option, they're disputed in their first lines" with scenarios 
     1 message: 0 complete, 1 incomplete
 
     """
-  expect_joined(three_programs(), "server laptop gmail --out new", 1, report, [""])
+  expect_run(
+    three_archives(),
+    saved: archive_of([""]),
+    result: CommandResult { exit_code: 1, stdout: report },
+    names: three_programs,
+  )
 }
 
 const with_pdf =
@@ -898,21 +905,13 @@ test "a copy that's cut between CR and LF is joined, and an undisputed one is le
     """
   alone = "Message-ID: <0@x>\n\nonly here\n"
   cut = "X-GM-THRID: 7\nX-Gmail-Labels: Inbox\n{with_pdf.cut_text("\nR0hJ").0}"
-  expect_joined(
-    [
-      ("gmail", crlf("{monday}{alone}\n{tuesday}{cut}") + "\r"),
-      ("server", "{tuesday}{with_pdf}\n"),
-    ],
-    "--by-body gmail server -o new",
-    0,
-    report,
-    [crlf(alone), with_pdf],
+  expect_run(
+    [crlf("{monday}{alone}\n{tuesday}{cut}") + "\r", "{tuesday}{with_pdf}\n"],
+    saved: "{monday}{crlf(alone)}\n{tuesday}{with_pdf}\n",
+    result: CommandResult { stdout: report },
+    option: "--by-body",
+    names: ["gmail", "server"],
   )
-}
-
-// Runs the program with the option on the archives a and b.
-fn expect_by_body(a: Str, b: Str, code: u8, report: Str, saved: [Text]) {
-  expect_joined([("a", a), ("b", b)], "a b --by-body --out new", code, report, saved)
 }
 
 test "a joined message ends at its body's first disputed byte" with scenarios {
@@ -934,7 +933,12 @@ test "a joined message ends at its body's first disputed byte" with scenarios {
     """
   a = crlf(archive_of([with_pdf.replace("hello", "hullo")]))
   b = archive_of(["Received: by one\n{with_pdf.cut_text("ktM").0}\n"])
-  expect_by_body(a, b, 1, report, [crlf(with_pdf.cut_text("ello").0) + "\n"])
+  expect_run(
+    [a, b],
+    saved: archive_of([crlf(with_pdf.cut_text("ello").0) + "\n"]),
+    result: CommandResult { exit_code: 1, stdout: report },
+    option: "--by-body",
+  )
 }
 
 test "the first try stands if a key field differs, or if the second saves no more" with scenarios {
@@ -964,7 +968,12 @@ test "the first try stands if a key field differs, or if the second saves no mor
   second = "Message-ID: <2@x>\n\nMeet at "
   a = archive_of(["{first}i\nTo: ann@x\n\nYes\n", "{second}one\n"])
   b = archive_of(["{first}o\n\nYes\nand no\n", "{second}two\n"])
-  expect_by_body(a, b, 1, report, ["{first}\n", "{second}\n"])
+  expect_run(
+    [a, b],
+    saved: archive_of(["{first}\n", "{second}\n"]),
+    result: CommandResult { exit_code: 1, stdout: report },
+    option: "--by-body",
+  )
 }
 
 test "of two equal bodies, the lead is the larger copy or the one that sorts first" with scenarios {
@@ -992,7 +1001,12 @@ test "of two equal bodies, the lead is the larger copy or the one that sorts fir
     "SUBJECT: the\n deed\nMessage-ID: <1@x>\nto: ann@x\nLines: 1\nX-Spam: yes\n\nDear Ann\n",
     "Message-ID: <2@x>\nX-Box: 1\n\nhi\n",
   ]
-  expect_by_body(archive_of(others), archive_of(leads), 0, report, leads)
+  expect_run(
+    [archive_of(others), archive_of(leads)],
+    saved: archive_of(leads),
+    result: CommandResult { stdout: report },
+    option: "--by-body",
+  )
 }
 
 test "a joined message is judged by each copy's length, with that copy's endings" with scenarios {
@@ -1016,7 +1030,12 @@ test "a joined message is judged by each copy's length, with that copy's endings
   second = "Message-ID: <2@x>\n\na\nb\nc\nd\n"
   a = crlf(archive_of(["Message-ID: <1@x>\nContent-Length: 19\n\nDear Ann\n", second]))
   b = archive_of([first, "Message-ID: <2@x>\nContent-Length: 10\n\na\n"])
-  expect_by_body(a, b, 1, report, [first, crlf(second)])
+  expect_run(
+    [a, b],
+    saved: archive_of([first, crlf(second)]),
+    result: CommandResult { exit_code: 1, stdout: report },
+    option: "--by-body",
+  )
 }
 
 test "a joined message that's cut says what it lacks" with scenarios {
@@ -1037,7 +1056,12 @@ test "a joined message that's cut says what it lacks" with scenarios {
   labels = "X-Gmail-Labels: Inbox,Deeds 2020,Important,Opened\n"
   a = archive_of(["{labels}{with_pdf.cut_text("lo\n").0}\n"])
   lead = crlf(with_pdf.cut_text("REVG").0)
-  expect_by_body(a, "{crlf(monday)}{lead}", 1, report, ["{lead}\n"])
+  expect_run(
+    [a, "{crlf(monday)}{lead}"],
+    saved: archive_of(["{lead}\n"]),
+    result: CommandResult { exit_code: 1, stdout: report },
+    option: "--by-body",
+  )
 }
 
 test "a joined message that may have another inside it is incomplete" with scenarios {
@@ -1624,13 +1648,6 @@ fn hiding_warning(name: Str) -> Text {
   "reassemble: {name} may be a cut message with another inside it\n"
 }
 
-// Returns the messages of the archive `new`, and removes it.
-fn take_saved() -> List<Text> {
-  saved = mbox.parse(read_file("new") else panic("it's saved"))
-  remove_file("new")
-  saved.map(message => message.bytes.utf8_lossy())
-}
-
 test "a whole message with two others pasted into it is saved whole" with scenarios {
   body = "Look:\n\n{sent}{parts_mail}\n{sent}{second_mail}\nBye.\n"
   report = """
@@ -1774,10 +1791,9 @@ test "a field that holds a From line doesn't start another message" with scenari
 
     """
   expect_run(
-    archive_of(["{cut}\n", postfix]),
-    archive_of([noon_mail, whole, rmail]),
-    CommandResult { stdout: report },
-    [noon_mail, whole, postfix, rmail],
+    [archive_of(["{cut}\n", postfix]), archive_of([noon_mail, whole, rmail])],
+    saved: archive_of([noon_mail, whole, postfix, rmail]),
+    result: CommandResult { stdout: report },
   )
 }
 
