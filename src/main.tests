@@ -6,9 +6,16 @@ import server/scenarios {
   CommandResult, check_all_or_nothing, main_host, read_file, remove_file, run_command,
   set_disk_fault, start_command, wait, write_file,
 }
+import ./runs/jumbles { Piece, jumble }
 import ./model { Separator }
-import ./runs/helpers { expect_run, take_saved, with_archives }
-import ./samples { archive_of, crlf, monday, tuesday }
+import ./runs/helpers {
+  expect_refusal, expect_run, hiding_problem, hiding_warning, one_complete, take_archive,
+  take_saved, with_archives,
+}
+import ./samples {
+  archive_of, crlf, cut_noon_mail, later_mail, monday, noon_mail, parts_mail, second_mail, sent,
+  tuesday, zeros,
+}
 
 test "each message comes from the archive that has more of it, oldest first" with scenarios {
   expect_run(
@@ -85,16 +92,16 @@ test "an archive that's cut at any byte takes nothing from a whole one" with sce
   second = "Message-ID: <2>\n\nhi\n".replace("\n", line_end)
   whole = "{monday}{first}{line_end}{tuesday}{second}{line_end}"
   with_archives(whole, "", () => {
-    expect run_command("a -o expected").exit_code == 0
-    expected = read_file("expected") else panic("it's saved")
+    expect run_command("a -o new").exit_code == 0
+    expected = take_archive()
     for size in "From ".size..whole.size {
       write_file("b", whole[..size])
-      report = run_command("a b -o new{size}").stdout
+      report = run_command("a b -o new").stdout
       expect not report.contains("disputed")
 
       // A copy that's cut before its Message-ID ends is kept as a message of its own, and the first
       // bytes after a message can't be told from more of it. Otherwise the cut copy adds nothing.
-      rebuilt = read_file("new{size}") else panic("it's saved")
+      rebuilt = take_archive()
       last_line = whole[..size].cut_last('\n').1 else ""
       is_doubtful = last_line == "\r" or (last_line != "" and "From".starts_with(last_line))
       if report.contains("(no Message-ID)") or is_doubtful {
@@ -132,15 +139,15 @@ test "a cut is no dispute when it decides whether a Content-Length fits" with sc
   with_archives(whole, "", () => {
     for size in monday.size + "Message-ID: <1>".size..=first.size + "From bob".size {
       write_file("b", whole[..size])
-      report = run_command("a b -o new{size}").stdout
+      report = run_command("a b -o new").stdout
       expect not report.contains("disputed")
 
       // The first bytes after a message can't be told from more of it.
-      saved = mbox.parse(read_file("new{size}") else panic("it's saved"))[0].bytes
+      saved = take_saved()[0]
       expect saved.starts_with(message)
       is_doubtful = whole[..size] == first.trim_suffix("\n") or 0 < size - first.size < "From ".size
       if not is_doubtful {
-        expect saved == message.bytes and report.starts_with("<1>: complete")
+        expect saved == message and report.starts_with("<1>: complete")
       }
     }
   })
@@ -165,8 +172,7 @@ test "mail that's added straight after a cut isn't part of the cut line" with sc
 test "a message that may be hidden in another is kept there, with a warning" with scenarios {
   body = "one\n\n{tuesday}Message-ID: <2>\n\ntwo\n"
   with_archives("{monday}Message-ID: <1>\nContent-Length: {body.size}\n\n{body}\n", "", () => {
-    expect run_command("a -o new").stderr
-      == "reassemble: a #1 may be a cut message with another inside it\n"
+    expect run_command("a -o new").stderr == hiding_warning("a #1")
     expect read_file("new") == "{monday}Message-ID: <1>\n\n{body.replace("From ", ">From ")}\n"
   })
 }
@@ -287,8 +293,6 @@ test "a Content-Length shows no cut if it's met, outdone, on a multipart or not 
   )
 }
 
-fn zeros(count: Size) -> Text { "\u{0}".repeat(count) }
-
 fn zeros_warning(name: Str) -> Text {
   "reassemble: {name} ends in zero bytes, which are left out\n"
 }
@@ -344,19 +348,17 @@ test "zero bytes anywhere else are the copy's own" with scenarios {
   )
 }
 
-const hiding_problem = "  problem: it may be a cut message with another inside it\n"
-
 test "a message that may have another inside it is incomplete" with scenarios {
   joined =
     "Message-ID: <1@x>\n\nDear AnFrom a@x Mon Jan  6 09:00:00 2020\nMessage-ID: <2@x>\n\ntwo\n"
   report = "<1@x>: incomplete, 83 bytes\n  a #1: contributed 83 of its 83 bytes\n{hiding_problem}"
     + "\n1 message: 0 complete, 1 incomplete\n"
-  warning = "reassemble: a #1 may be a cut message with another inside it\n"
-  expected = CommandResult { exit_code: 1, stdout: report, stderr: warning }
+  expected = CommandResult { exit_code: 1, stdout: report, stderr: hiding_warning("a #1") }
   expect_run([archive_of([joined]), ""], saved: archive_of([joined]), result: expected)
 }
 
-test "that comes after its other problems, and before what they show to be missing" with scenarios {
+test "the problem of another message inside comes after the others, and before what's missing"
+    with scenarios {
   joined = "Dear An{tuesday}Message-ID: <2>\n\ntwo"
   (a, b, line) = each(
     ("Content-Length: 900\n\n{joined}\n", "\n", "Content-Length says"),
@@ -373,7 +375,7 @@ const zeros_problem = "  problem: it has a block of zero bytes\n"
 
 test "a message with 512 zeros in a row is incomplete, and is saved just the same" with scenarios {
   messages: List<Text> = [
-    "Message-ID: <1@x>\nSubject: hi\n\nHello,\nsee you{zeros(512)}ond.\n",
+    "{cut_noon_mail}{zeros(512)}ond.\n",
     "Message-ID: <2@x>\n\nDear {zeros(511)}n\n",
   ]
   report = """
@@ -392,7 +394,7 @@ test "a message with 512 zeros in a row is incomplete, and is saved just the sam
   })
 }
 
-test "zeros are its last problem, unless it may have another inside it" with scenarios {
+test "zeros are a message's last problem, unless it may have another inside it" with scenarios {
   start = "\n{zeros(512)}a{zeros(600)}"
   missing = "  missing: the rest of part 1 (text/plain)\n"
   (a, b, before, after) = each<(Text, Text, Text, Text)>(
@@ -458,10 +460,9 @@ test "a finished last line of F is the copy's own, though a quoted one gives way
 }
 
 test "it exits with 0 if all is complete, and a sender can't control the terminal" with scenarios {
-  report = "<\u{fffd}[2J>: complete, 20 bytes\n  a #1: contributed 20 of its 20 bytes\n\n"
+  report = "<\u{fffd}[2J>: complete, 20 bytes\n  a #1: contributed 20 of its 20 bytes\n"
   with_archives("{monday}Message-ID: <\u{1b}[2J>\n\n\n", "", () => {
-    expect run_command("a -o new")
-      == CommandResult { stdout: "{report}1 message: 1 complete, 0 incomplete\n" }
+    expect run_command("a -o new") == CommandResult { stdout: "{report}{one_complete}" }
   })
 }
 
@@ -472,10 +473,6 @@ test "the archive is saved even if nobody reads the report" with scenarios {
     expect process.wait_for_exit(1m) == 3
     expect read_file("new") == read_file("a")
   })
-}
-
-fn expect_refusal(arguments: Str, message: Str) {
-  expect run_command(arguments) == CommandResult { exit_code: 2, stderr: "reassemble: {message}\n" }
 }
 
 test "nothing is written unless every archive can be read" with scenarios {
@@ -518,18 +515,11 @@ test "only its owner can read the new archive" with scenarios {
   })
 }
 
-// The run is held up as it lists b, and again as it fetches a's message to write it. A save takes
-// the mode of any file that has its name, so somebody may put one there for a while.
+// A save takes the mode of any file that has its name, so somebody may put one there for a while.
 test "every file that a run makes is private, even while it's being written" with scenarios {
   is_name_taken = each(false, true)
   with_archives("{monday}To: c\n\nhi\n\n", "", () => {
-    set_disk_fault(:stalled("b"))
-    process = start_command("a b -o new")
-    wait(1s)
-    if is_name_taken { write_file("new", "public") }
-    set_disk_fault(:stalled("a"), optional: is_name_taken)
-    wait(1s)
-
+    process = start_held_run("a b -o new", is_name_taken)
     remove_file("new")
     drafts = draft_names()
     for name in drafts { expect mode_of("./{name}") == 0o600 }
@@ -560,14 +550,10 @@ test "two runs that name the same new archive never mix their messages" with sce
 
 // ## Replacing an earlier result
 
-const whole_note = "{monday}Message-ID: <1@x>\nSubject: hi\n\nHello,\nsee you at noon.\n\n"
-const cut_note = "{monday}Message-ID: <1@x>\nSubject: hi\n\nHello,\nsee you"
 const last_result = "{monday}Message-ID: <old@x>\n\nLast week's result.\n\n"
 
-const one_complete = "\n1 message: 1 complete, 0 incomplete\n"
-
 test "the new archive takes the last result's place, and nothing of that is merged" with scenarios {
-  with_archives(cut_note, whole_note, () => {
+  with_archives(monday + cut_noon_mail, archive_of([noon_mail]), () => {
     write_file("new", last_result)
     report = """
       <1@x>: complete, 55 bytes
@@ -576,16 +562,16 @@ test "the new archive takes the last result's place, and nothing of that is merg
       {one_complete}
       """
     expect run_command("a b --out new --replace") == CommandResult { stdout: report }
-    expect read_file("new") == whole_note
+    expect read_file("new") == archive_of([noon_mail])
 
     reread = "<1@x>: complete, 55 bytes\n  new #1: contributed 55 of its 55 bytes\n{one_complete}"
     expect run_command("new --replace --out check") == CommandResult { stdout: reread }
-    expect read_file("check") == whole_note
+    expect read_file("check") == archive_of([noon_mail])
   })
 }
 
 test "the last result is kept without the option, or if an archive can't be read" with scenarios {
-  with_archives(whole_note, "Dear Ann,\n", () => {
+  with_archives(archive_of([noon_mail]), "Dear Ann,\n", () => {
     write_file("new", last_result)
     expect_refusal("a --out new", "\"new\": {name_taken}")
     expect_refusal("a lost --out new --replace", "\"lost\": no such file or folder")
@@ -599,7 +585,7 @@ test "the last result is kept without the option, or if an archive can't be read
 }
 
 test "an incomplete result replaces a file too, and that needn't be an mbox" with scenarios {
-  with_archives(cut_note, "", () => {
+  with_archives(monday + cut_noon_mail, "", () => {
     write_file("new", "These are notes, and not mail.\n")
     report = """
       <1@x>: incomplete, 45 bytes
@@ -611,12 +597,12 @@ test "an incomplete result replaces a file too, and that needn't be an mbox" wit
 
       """
     expect run_command("--replace a -o new") == CommandResult { exit_code: 1, stdout: report }
-    expect read_file("new") == "{cut_note}\n\n"
+    expect read_file("new") == "{monday}{cut_noon_mail}\n\n"
   })
 }
 
 test "a run with --by-body replaces an empty result" with scenarios {
-  gmail = "X-GM-THRID: 7\nMessage-ID: <1@x>\nSubject: hi\n\nHello,\nsee you at noon.\n"
+  gmail = "X-GM-THRID: 7\n{noon_mail}"
   report = """
     <1@x>: complete, 69 bytes
       a #1: contributed 24 of its 24 body bytes, 10 found in no other copy
@@ -624,7 +610,7 @@ test "a run with --by-body replaces an empty result" with scenarios {
       lined up by body, with the header and line endings of a #1
     {one_complete}
     """
-  with_archives(archive_of([gmail]), cut_note, () => {
+  with_archives(archive_of([gmail]), monday + cut_noon_mail, () => {
     write_file("new", "")
     expect run_command("a b --by-body --replace -o new") == CommandResult { stdout: report }
     expect take_saved() == [gmail]
@@ -633,7 +619,7 @@ test "a run with --by-body replaces an empty result" with scenarios {
 
 test "a folder isn't replaced" with scenarios {
   out = each("new", "new/")
-  with_archives(whole_note, "", () => {
+  with_archives(archive_of([noon_mail]), "", () => {
     write_file("new/keep", "mine\n")
     expect_refusal("a --out {out} --replace", "\"{out}\": it's a folder")
     expect read_file("new/keep") == "mine\n"
@@ -646,7 +632,7 @@ test "an archive isn't replaced, whichever name it goes by" with scenarios {
   names = ["b", "./b", "soft", "hard"]
   input = names[each(0..4)]
   out = names[each(0..4)]
-  with_archives(whole_note, cut_note, () => {
+  with_archives(archive_of([noon_mail]), monday + cut_noon_mail, () => {
     main_host().run_function(() => {
       file_details.make_symlink("b", "soft")
       file_details.make_hard_link("b", "hard")
@@ -654,24 +640,24 @@ test "an archive isn't replaced, whichever name it goes by" with scenarios {
 
     expect_refusal("a {input} -o {out} --replace", "\"{out}\": {is_an_archive}")
     for name in ["b", "soft", "hard"] {
-      expect main_host().run_function(() => io.read_text("./{name}")) == cut_note
+      expect main_host().run_function(() => io.read_text("./{name}")) == monday + cut_noon_mail
     }
   })
 }
 
 test "only its owner can read the new archive, whoever could read the old one" with scenarios {
   mode = each(0o666, 0o644, 0o444)
-  with_archives(whole_note, "", () => {
+  with_archives(archive_of([noon_mail]), "", () => {
     write_file("new", last_result)
     main_host().run_function(() => file_details.chmod("new", mode))
     expect run_command("a -o new --replace").exit_code == 0
-    expect read_file("new") == whole_note
+    expect read_file("new") == archive_of([noon_mail])
     expect mode_of("new") == 0o600
   })
 }
 
 test "a replacement is private while it's written, and the old file is as it was" with scenarios {
-  with_archives(whole_note, "", () => {
+  with_archives(archive_of([noon_mail]), "", () => {
     write_file("new", last_result)
     main_host().run_function(() => file_details.chmod("new", 0o644))
     process = start_held_run("a b -o new --replace")
@@ -689,21 +675,23 @@ test "a replacement is private while it's written, and the old file is as it was
 
 test "a file that takes the name during a run is only replaced with the option" with scenarios {
   may_replace = each(false, true)
-  with_archives(whole_note, "", () => {
+  with_archives(archive_of([noon_mail]), "", () => {
     process = start_held_run(if may_replace { "a b -o new --replace" } else { "a b -o new" })
     write_file("new", last_result)
     set_disk_fault(:ok)
     expect process.wait_for_exit(1m) == if may_replace { 0 } else { 2 }
-    expect read_file("new") == if may_replace { whole_note } else { last_result }
+    expect read_file("new") == if may_replace { archive_of([noon_mail]) } else { last_result }
   })
 }
 
-// Starts a run that reads a and b, and holds it up as it fetches a's message to write it.
-fn start_held_run(command: Str) -> scenarios.HostProcess {
+// Starts a run that reads a and b, and holds it up as it fetches a's message to write it. With
+// `is_name_taken`, a file named new appears while it lists b, and that may stop it sooner.
+fn start_held_run(command: Str, is_name_taken: Bool = false) -> scenarios.HostProcess {
   set_disk_fault(:stalled("b"))
   process = start_command(command)
   wait(1s)
-  set_disk_fault(:stalled("a"))
+  if is_name_taken { write_file("new", "public") }
+  set_disk_fault(:stalled("a"), optional: is_name_taken)
   wait(1s)
   process
 }
@@ -714,7 +702,7 @@ fn draft_names() -> List<Text> {
 
 test "a full or failing disk leaves the last result" with scenarios {
   is_full = each(false, true)
-  with_archives(whole_note, "", () => {
+  with_archives(archive_of([noon_mail]), "", () => {
     write_file("new", last_result)
     set_disk_fault(if is_full { :full } else { :error })
     result = run_command("a -o new --replace")
@@ -726,7 +714,7 @@ test "a full or failing disk leaves the last result" with scenarios {
 
 test "whatever fails, the name has all that it had or the whole new archive" with scenarios {
   is_name_taken = each(false, true)
-  with_archives(cut_note, whole_note, () => {
+  with_archives(monday + cut_noon_mail, archive_of([noon_mail]), () => {
     if is_name_taken { write_file("new", last_result) }
     check_all_or_nothing("a b -o new --replace")
   })
@@ -748,31 +736,28 @@ test "with --replace, a run ends as it would for a free name" (
   b: List<Piece>,
   earlier: Text?,
 ) with scenarios {
-  texts = [a, b].map(pieces => monday + pieces.map(piece => piece.text).join(""))
-  with_archives(texts[0], texts[1], () => {
+  with_archives(monday + jumble(a), monday + jumble(b), () => {
     if earlier is some(contents) { write_file("new", contents) }
     expect run_command("a b -o new --replace") == run_command("a b -o free")
-    expect read_file("new") == (read_file("free") else panic("it's saved"))
+    expect take_archive() == take_archive("free")
   })
 }
 
 // ## What a killed run leaves
 
-const other_note = "{monday}Message-ID: <2@x>\nSubject: two\n\nSecond.\n\n"
-
 test "a killed run's draft is refused as an archive, unless --out is another" with scenarios {
   draft = ".new.2138d5192571b731.saving~"
-  with_archives("", other_note, () => {
-    write_file(draft, whole_note)
+  with_archives("", archive_of([second_mail]), () => {
+    write_file(draft, archive_of([noon_mail]))
     expect_refusal(
       "{draft} b --out new",
       "\"{draft}\": saving to that --out would remove it, so rename it first",
     )
-    expect read_file(draft) == whole_note and read_file("new") is none
+    expect read_file(draft) == archive_of([noon_mail]) and read_file("new") is none
 
     expect run_command("{draft} b --out other").exit_code == 0
-    expect read_file("other") == whole_note + other_note
-    expect read_file(draft) == whole_note
+    expect read_file("other") == archive_of([noon_mail, second_mail])
+    expect read_file(draft) == archive_of([noon_mail])
   })
 }
 
@@ -787,7 +772,7 @@ fn leave_draft(out: Str) -> Text {
   set_disk_fault(:ok)
 
   [draft] = all_files().keys().filter(name => not before.has(name)) else panic("it leaves one")
-  write_file(draft, other_note)
+  write_file(draft, archive_of([second_mail]))
   draft
 }
 
@@ -799,7 +784,7 @@ test "no run changes an archive, whatever an earlier one left and however that's
     with scenarios {
   earlier = each(output_names())
   option = each("", " --replace")
-  with_archives(whole_note, "", () => {
+  with_archives(archive_of([noon_mail]), "", () => {
     write_file("d/keep", "")
     draft = leave_draft(earlier)
     main_host().run_function(() => file_details.make_symlink(system.any_path(draft), "link"))
@@ -811,7 +796,7 @@ test "no run changes an archive, whatever an earlier one left and however that's
         if out == earlier {
           expect result.exit_code == 2 and result.stderr.contains("rename")
         } else {
-          expect result.exit_code == 0 and read_file(out) == whole_note + other_note
+          expect result.exit_code == 0 and read_file(out) == archive_of([noon_mail, second_mail])
           remove_file(out)
         }
 
@@ -1079,7 +1064,7 @@ const two_parts = "--b\n\none\n--b\nContent-Type: image/png\n\ntwo\n--b--\nbye\n
 
 table Letter | id: Str | rest: Str {
   plain      | "<1>"   | "To: c\n\nhi\n\nFrom me\n"
-  zeroed     | "<3>"   | "To: c\n\nhi\n{"\u{0}".repeat(512)}\n"
+  zeroed     | "<3>"   | "To: c\n\nhi\n{zeros(512)}\n"
   nested     | "<2>"   | "Content-Type: multipart/mixed; boundary=b\n\n{two_parts}"
 }
 
@@ -1185,10 +1170,11 @@ fn expect_model(mail: Mail, stored_by: [Program; 3]? = none) {
   option = if stored_by is none { "" } else { " --by-body" }
   result = run_command("a b c -o abc{option}")
   expect run_command("c a b a -o cab{option}") == result
-  expect read_file("cab") == read_file("abc")
+  new_archive = take_archive("abc")
+  expect take_archive("cab") == new_archive
 
   messages = model.reassemble(archives, is_by_body: stored_by is not none)
-  saved = mbox.parse(read_file("abc") else panic("it's saved"))
+  saved = mbox.parse(new_archive)
   expect saved.size == messages.size
   for index, message in messages {
     ended = if message.text.is_empty() { "" } else { "{message.text.trim_suffix("\n")}\n" }
@@ -1208,8 +1194,6 @@ fn expect_model(mail: Mail, stored_by: [Program; 3]? = none) {
     == modeled_lines(expected.join("\n"), skips_parts)
 
   for (name, archive) in archives { expect read_file(name) == archive }
-  remove_file("abc")
-  remove_file("cab")
 }
 
 fn modeled_lines(report: Str, skips_parts: Bool) -> List<Text> {
@@ -1329,7 +1313,7 @@ test "every message that an archive has whole is saved whole" (mailbox: Mailbox,
     expect result.exit_code == if incomplete == 0 { 0 } else { 1 }
     expect result.stdout.ends_with(" complete, {incomplete} incomplete\n")
     expect result.stdout.count("shorter than its Content-Length") == false_alarms
-    expect mbox.parse(read_file("new") else panic("it's saved")) == mbox.parse(all)
+    expect mbox.parse(take_archive()) == mbox.parse(all)
   })
 }
 
@@ -1365,7 +1349,7 @@ test "a letter is saved whatever other fields it has" with scenarios {
   value = each("1 2", "DON'T DELETE THIS MESSAGE -- FOLDER INTERNAL DATA")
   with_archives("{monday}Message-ID: <1>\n{name}: {value}\n\nhi\n\n", "", () => {
     expect run_command("a -o new").stdout.starts_with("<1>: complete")
-    expect (read_file("new") else panic("it's saved")).ends_with("\n\nhi\n\n")
+    expect take_archive().ends_with("\n\nhi\n\n")
   })
 }
 
@@ -1428,8 +1412,7 @@ test "a copy that's cut twice, or rebuilt before, takes nothing from a whole one
       _ = run_command("b -o c{size}")
       for other in ["b", "c{size}"] {
         expect run_command("a {other} -o new").exit_code == 0
-        expect read_file("new") == read_file("whole")
-        remove_file("new")
+        expect take_archive() == read_file("whole")
       }
     }
   })
@@ -1446,40 +1429,20 @@ test "rebuilding in two runs gives the same archive as in one, whatever the date
   })
 }
 
-// The pieces that mean something to the mbox and MIME parsers.
-table Piece | text: Str {
-  separator | monday
-  joined    | "hi{monday}Message-ID: <2>\n\n"
-  bare_from | "From - "
-  quote     | ">"
-  line_feed | "\n"
-  cr        | "\r"
-  space     | " "
-  word      | "Fr"
-  id        | "Message-ID: <1>\n"
-  status    | "Status: R"
-  length    | "Content-Length: 1\n"
-  multipart | "Content-Type: multipart/mixed; boundary=b\n"
-  base64    | "Content-Transfer-Encoding: base64\n"
-  boundary  | "--b\n"
-  closing   | "--b--"
-}
-
 test "damage after the first line never stops a run" (a: List<Piece>, b: List<Piece>)
     with scenarios {
-  texts = [a, b].map(pieces => monday + pieces.map(piece => piece.text).join(""))
-  with_archives(texts[0], texts[1], () => {
+  with_archives(monday + jumble(a), monday + jumble(b), () => {
     result = run_command("a b -o new")
     expect result.exit_code <= 1
 
     // The report has a paragraph for each saved message, which says truly whether it's complete.
-    saved = mbox.parse(read_file("new") else panic("it's saved"))
+    saved = take_saved()
     paragraphs = result.stdout.split_text("\n\n")
     expect paragraphs.size == saved.size + 1
     for index, message in saved {
       if paragraphs[index].contains(": complete, ") {
-        expect paragraphs[index].contains(": complete, {message.bytes.size.with_commas()} bytes\n")
-        expect mime.parse(message.bytes, mime.Limits {}).1 == []
+        expect paragraphs[index].contains(": complete, {message.size.with_commas()} bytes\n")
+        expect mime.parse(message, mime.Limits {}).1 == []
       }
 
       // It says that there may be another inside just when one of its copies has that warning.
@@ -1513,8 +1476,9 @@ test "zeros at the end of a damaged archive change nothing" (
   b: List<Piece>,
   count: u16,
 ) with scenarios {
-  texts = [a, b].map(pieces => monday + pieces.map(piece => piece.text).join(""))
-  with_archives("", texts[1], () => expect_same_with_zeros(texts[0], Int(count) + 1))
+  with_archives("", monday + jumble(b), () => {
+    expect_same_with_zeros(monday + jumble(a), Int(count) + 1)
+  })
 }
 
 // A disk that leaves zeros keeps the file's size, so they may make a Content-Length fit.
@@ -1549,8 +1513,8 @@ test "a cut copy from another program takes nothing from a whole one" with scena
       cut = "{start}{rest[..size]}"
       ending = if next is none or cut.ends_with("\n") { "" } else { line_end[..] }
       write_file("b", "{cut}{ending}{next else ""}")
-      expect run_command("a b --by-body -o new{size}").exit_code == 0
-      expect read_file("new{size}") == archive_of([whole])
+      expect run_command("a b --by-body -o new").exit_code == 0
+      expect take_archive() == archive_of([whole])
     }
   })
 }
@@ -1569,17 +1533,17 @@ fn Garbled.message(self) -> Text {
   // These pieces would start another message, or be left out of what's saved.
   kept =
     @pieces.filter(piece => piece is not (:separator | :joined | :bare_from | :length | :status))
-  text = @opening.text + kept.map(piece => piece.text).join("")
-  "Message-ID: <1>\n{text}".replace("\n", if @is_crlf { "\r\n" } else { "\n" })
+  text = @opening.text + jumble(kept)
+  message = "Message-ID: <1>\n{text}"
+  if @is_crlf { crlf(message) } else { message }
 }
 
 // Returns a run's report, and its message without any line ending that the mbox writer gave it.
 fn outcome_of(command: Str) -> (Text, Text) {
   report = run_command("{command} -o new").stdout
   size = report.cut_text("complete, ").1?.cut(' ').0.replace(",", "").to_int()
-  saved = mbox.parse(read_file("new") else panic("it's saved"))[0].bytes
-  remove_file("new")
-  (report, saved[..(size else panic("it's reported"))].utf8_lossy())
+  saved = take_saved()[0]
+  (report, saved[..(size else panic("it's reported"))])
 }
 
 test "what's saved is the start of one copy, and begins with all that's saved without the option" (
@@ -1615,16 +1579,15 @@ test "damage never stops a run with the option, or changes an undisputed message
   a: List<Piece>,
   b: List<Piece>,
 ) with scenarios {
-  texts =
-    [a, b].map(pieces => "{monday}Message-ID: <1>\n" + pieces.map(piece => piece.text).join(""))
-  with_archives(texts[0], texts[1], () => {
+  start = "{monday}Message-ID: <1>\n"
+  with_archives(start + jumble(a), start + jumble(b), () => {
     plain = run_command("a b -o plain")
     result = run_command("a b --by-body -o new")
     expect result.exit_code <= plain.exit_code and result.stderr == plain.stderr
 
     paragraphs = result.stdout.split_text("\n\n")
-    saved = mbox.parse(read_file("new") else panic("it's saved"))
-    for index, message in mbox.parse(read_file("plain") else panic("it's saved")) {
+    saved = mbox.parse(take_archive())
+    for index, message in mbox.parse(take_archive("plain")) {
       before = plain.stdout.split_text("\n\n")[index]
       if not before.contains("  disputed at ") {
         expect paragraphs[index] == before and saved[index] == message
@@ -1636,17 +1599,6 @@ test "damage never stops a run with the option, or changes an undisputed message
 }
 
 // ## Mail inside mail
-
-const sent = "From a@x Mon Jan  6 09:00:00 2020\n"
-const noon_mail = "Message-ID: <1@x>\nSubject: hi\n\nHello,\nsee you at noon.\n"
-const second_mail = "Message-ID: <2@x>\nSubject: two\n\nSecond.\n"
-
-const parts_mail =
-  "Message-ID: <3@x>\nContent-Type: multipart/mixed; boundary=b\n\n--b\n\nthree\n--b--\n"
-
-fn hiding_warning(name: Str) -> Text {
-  "reassemble: {name} may be a cut message with another inside it\n"
-}
 
 test "a whole message with two others pasted into it is saved whole" with scenarios {
   body = "Look:\n\n{sent}{parts_mail}\n{sent}{second_mail}\nBye.\n"
@@ -1676,7 +1628,7 @@ test "a whole message with two others pasted into it is saved whole" with scenar
 table Paste    | text: Str {
   plain        | second_mail
   with_parts   | parts_mail
-  cut          | "Message-ID: <1@x>\nSubject: hi\n\nHello,\nsee you\n"
+  cut          | "{cut_noon_mail}\n"
   cut_in_parts | "Message-ID: <4@x>\nContent-Type: multipart/mixed; boundary=d\n\n--d\n\nfo\n"
   with_length  | "Message-ID: <5@x>\nContent-Length: 5\n\nfive\n"
   patch        | "Subject: [PATCH]\n\n>From me\n"
@@ -1849,7 +1801,7 @@ test "a whole copy from another program shows a cut, with or without the option"
     2 messages: 1 complete, 1 incomplete
 
     """
-  with_archives(cut_note + other_note, archive_of([gmail]), () => {
+  with_archives("{monday}{cut_noon_mail}{monday}{second_mail}\n", archive_of([gmail]), () => {
     expect run_command("a b --out new --by-body") == CommandResult { stdout: joined }
     expect take_saved() == [gmail, second_mail]
     expect run_command("a b --out new") == CommandResult { exit_code: 1, stdout: disputed }
@@ -1893,8 +1845,6 @@ test "a cut copy's From line is its own if another copy has it there too" with s
 
 // What a cut copy's archive has after the cut.
 type Sequel = nothing | ended_then_mail | mail
-
-const later_mail = "Message-ID: <10@x>\n\nLater.\n"
 
 // The archive b has the whole forward, and the originals. This cuts it in a, and checks that only
 // the true messages are saved.
@@ -2002,7 +1952,8 @@ test "a separator still ends a copy that has no spoiled length, or is cut in its
     ("Content-Length: 90\n", "Lines: 4\n\n\n"),
   )
   start = "{sent}Message-ID: <3@x>\n"
-  with_archives("{start}{rest}{other_note}", "{start}{other}>{other_note}", () => {
+  next = archive_of([second_mail])
+  with_archives("{start}{rest}{next}", "{start}{other}>{next}", () => {
     expect run_command("a b -o new").stdout.contains("<2@x>: complete, 40 bytes\n  a #2: ")
   })
 }

@@ -8,6 +8,14 @@ pub fn with_archives(a: Str, b: Str, scene: fn()) {
   scenarios.run(main.main, autostart: false, files: [("a", a.bytes), ("b", b.bytes)], scene)
 }
 
+// What several kinds of test expect a run to print.
+pub const one_complete = "\n1 message: 1 complete, 0 incomplete\n"
+pub const hiding_problem = "  problem: it may be a cut message with another inside it\n"
+
+pub fn hiding_warning(name: Str) -> Text {
+  "reassemble: {name} may be a cut message with another inside it\n"
+}
+
 const letters: List<Text> = ["a", "b", "c", "d"]
 
 // Runs the program on the archives, and checks that the new one is `saved` and that they haven't
@@ -30,6 +38,10 @@ pub fn expect_run(
     expect take_archive() == saved
     for at, archive in archives { expect read_file(used[at]) == archive }
   })
+}
+
+pub fn expect_refusal(arguments: Str, message: Str) {
+  expect run_command(arguments) == CommandResult { exit_code: 2, stderr: "reassemble: {message}\n" }
 }
 
 // Returns an archive that a run has saved, and removes it so that the next run can have its name.
