@@ -1,5 +1,5 @@
 // A slow, plain version of the program, written from SPEC.md and NOTES.md. It shares no code with
-// the real one, and only knows enough about mail for the letters that main.tests generates.
+// the real one, and only knows enough about mail for the letters that its tests generate.
 import extra/mime
 
 // `rank` orders the separator lines by date and then by sender.

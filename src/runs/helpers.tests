@@ -16,7 +16,7 @@ pub fn hiding_warning(name: Str) -> Text {
   "reassemble: {name} may be a cut message with another inside it\n"
 }
 
-const letters: List<Text> = ["a", "b", "c", "d"]
+const default_names: List<Text> = ["a", "b", "c", "d"]
 
 // Runs the program on the archives, and checks that the new one is `saved` and that they haven't
 // changed. A second run lists them backward and repeats one, and has to end the same way.
@@ -25,7 +25,7 @@ pub fn expect_run(
   saved: Str,
   result: CommandResult? = none,
   option: Str = "",
-  names: [Text] = letters,
+  names: [Text] = default_names,
 ) {
   used = names[..archives.size]
   with_archives("", "", () => {
