@@ -5,7 +5,7 @@ import ./runs/helpers {
   expect_refusal, expect_run, hiding_problem, one_complete, take_saved, with_archives,
 }
 import ./runs/jumbles { Piece, jumble }
-import ./samples { monday }
+import ./samples { archive_of, monday }
 
 test "a disputed message ends at the dispute" with scenarios {
   expect_run(
@@ -55,6 +55,56 @@ test "the report says what each copy gave, what's disputed and what's missing" w
   with_archives(a, b, () => {
     expect run_command("b a -o new") == CommandResult { exit_code: 1, stdout: report }
   })
+}
+
+test "the report names the parts within parts that come after a dispute" with scenarios {
+  start = "Message-ID: <1@x>\nContent-Type: multipart/mixed; boundary=b\n\n"
+    + "--b\nContent-Type: multipart/alternative; boundary=c\n\n--c\n\nSigned on "
+  rest = ".\n--c\nContent-Type: text/html\n\n<p>Signed.\n--c--\n--b\n"
+    + "Content-Type: application/pdf; name=deed.pdf\nContent-Transfer-Encoding: base64\n\n"
+    + "QUJD\n--b--\n"
+  report = """
+    <1@x>: incomplete, 129 bytes
+      a #1: contributed 129 of its 278 bytes
+      b #1: contributed 129 of its 278 bytes
+      disputed at offset 129, after "ndary=c\\n\\n--c\\n\\nSigned on ":
+        a #1 has "Monday.\\n--c\\nContent-Type"
+        b #1 has "Friday.\\n--c\\nContent-Type"
+      problem: a message ends before its closing boundary, so its last part may be truncated
+      missing: the rest of part 1.1 (text/plain)
+      missing: part 1.2 (text/html)
+      missing: part 2 (application/pdf, deed.pdf)
+
+    1 message: 0 complete, 1 incomplete
+
+    """
+  expect_run(
+    [archive_of(["{start}Monday{rest}"]), archive_of(["{start}Friday{rest}"])],
+    saved: archive_of(["{start}\n"]),
+    result: CommandResult { exit_code: 1, stdout: report },
+  )
+}
+
+test "the report says when an encoded body shows a cut" with scenarios {
+  archive = archive_of([
+    "Message-ID: <1@x>\nContent-Transfer-Encoding: base64\n\nQUJDR\n",
+    "Message-ID: <2@x>\nContent-Transfer-Encoding: quoted-printable\n\ncaf=C\n",
+  ])
+  report = """
+    <1@x>: incomplete, 59 bytes
+      a #1: contributed 59 of its 59 bytes
+      problem: its Base64 is cut off or damaged
+      missing: the rest of part 1 (text/plain)
+
+    <2@x>: incomplete, 69 bytes
+      a #2: contributed 69 of its 69 bytes
+      problem: it ends in the middle of a quoted-printable byte
+      missing: the rest of part 1 (text/plain)
+
+    2 messages: 0 complete, 2 incomplete
+
+    """
+  expect_run([archive], saved: archive, result: CommandResult { exit_code: 1, stdout: report })
 }
 
 test "it exits with 0 if all is complete, and a sender can't control the terminal" with scenarios {

@@ -214,6 +214,28 @@ test "a Content-Length shows no cut if it's met, outdone, on a multipart or not 
   )
 }
 
+test "a Content-Length counts after an earlier mailbox's From line too" with scenarios {
+  start = "From b@x Tue Jan  7 09:00:00 2020\nMessage-ID: <1@x>\n"
+  report = """
+    <1@x>: incomplete, 65 bytes
+      a #1: contributed 62 of its 62 bytes
+      b #1: contributed 65 of its 65 bytes, 3 found in no other copy
+      problem: its body is shorter than its Content-Length says
+      missing: the rest of part 1 (text/plain)
+
+    1 message: 0 complete, 1 incomplete
+
+    """
+  expect_run(
+    [
+      archive_of([">{start}Content-Length: 17\nStatus: RO\n\nDear Ann\n"]),
+      archive_of([">>{start}\nDear Ann\nso\n"]),
+    ],
+    saved: archive_of([">{start}\nDear Ann\nso\n"]),
+    result: CommandResult { exit_code: 1, stdout: report },
+  )
+}
+
 // The copy has its true length, and is cut at each byte of its body. Its archive may stop there, or
 // end the line and go on. Another copy may be cut in that length's digits.
 test "a plain message is complete just when its archive has all that its length counts"

@@ -103,6 +103,57 @@ test "wherever a copy is cut, the message that's joined to it is saved whole" wi
   })
 }
 
+test "a copy that's cut before its Message-ID ends where a known message starts" with scenarios {
+  report = """
+    (no Message-ID): incomplete, 16 bytes
+      a #1: contributed 16 of its 16 bytes
+      problem: it ends in its header
+      missing: the rest of the header
+      missing: the body
+
+    <2@x>: complete, 40 bytes
+      a #2: contributed 40 of its 40 bytes
+      b #1: contributed 40 of its 40 bytes
+
+    2 messages: 1 complete, 1 incomplete
+
+    """
+  next = "{tuesday}{second_mail}\n"
+  expect_run(
+    ["{monday}Received: by exa{next}", next],
+    saved: "{monday}Received: by exa\n\n{next}",
+    result: CommandResult { exit_code: 1, stdout: report },
+  )
+}
+
+test "a closing boundary ends a copy whose length fits, unless text comes after it" with scenarios {
+  start = "Content-Type: multipart/mixed; boundary=b\n"
+  parts = "--b\n\none\n--b--\n"
+  also = "Also:\n{sent}Message-ID: <4@x>\n\nFourth.\n"
+  report = """
+    <1@x>: complete, 76 bytes
+      a #1: contributed 76 of its 76 bytes
+
+    <2@x>: complete, 40 bytes
+      a #2: contributed 40 of its 40 bytes
+
+    <3@x>: incomplete, 143 bytes
+      b #1: contributed 143 of its 143 bytes
+    {hiding_problem}
+    3 messages: 2 complete, 1 incomplete
+
+    """
+  expect_run(
+    [
+      "{sent}Message-ID: <1@x>\n{start}Content-Length: 90\n\n{parts}\n{sent}{second_mail}\n",
+      "{sent}Message-ID: <3@x>\n{start}Content-Length: 82\n\n{parts}{also}\n",
+    ],
+    saved: "{sent}Message-ID: <1@x>\n{start}\n{parts}\n{sent}{second_mail}\n"
+      + "{sent}Message-ID: <3@x>\n{start}\n{parts}{also.replace("From ", ">From ")}\n",
+    result: CommandResult { exit_code: 1, stdout: report, stderr: hiding_warning("b #1") },
+  )
+}
+
 // `overrun` is how many of the next messages a cut copy's Content-Length happens to span.
 // `is_joined` means that the next message starts straight after the cut, even in mid-line.
 type Filed { letter: Letter, cut: Offset? = none, overrun: Overrun = 0, is_joined: Bool = false }

@@ -1,8 +1,11 @@
 // Which messages a run finds, which of them it takes for copies, and in what order it saves them.
 import server/scenarios { CommandResult, read_file, run_command }
 import ../model { Separator }
-import ../samples { archive_of, monday, tuesday }
+import ../samples { archive_of, monday, second_mail, tuesday }
 import ./helpers { expect_run, take_archive, with_archives }
+
+const folder_data =
+  "X-IMAP: 1 2\nSubject: DON'T DELETE THIS MESSAGE -- FOLDER INTERNAL DATA\n\nhi\n\n"
 
 test "each message comes from the archive that has more of it, oldest first" with scenarios {
   expect_run(
@@ -61,6 +64,39 @@ test "the date that's given to an undated message doesn't replace its real one" 
   expect_run(["From - Thu Jan  1 00:00:00 1970\nMessage-ID: <1>\n\nhel\n\n", whole], saved: whole)
 }
 
+test "messages go by their earliest date, then by Message-ID, with the undated last"
+    with scenarios {
+  undated = "From - Thu Jan  1 00:00:00 1970\nMessage-ID: <0@x>\n\nUndated.\n\n"
+  first = "{tuesday}Message-ID: <1@x>\n\nFirst.\n\n"
+  no_id = "{tuesday}Subject: draft\n\nNo ID.\n\n"
+  report = """
+    <2@x>: complete, 40 bytes
+      a #4: contributed 40 of its 40 bytes
+      b #1: contributed 40 of its 40 bytes
+
+    <1@x>: complete, 26 bytes
+      a #3: contributed 26 of its 26 bytes
+
+    (no Message-ID): complete, 23 bytes
+      a #5: contributed 23 of its 23 bytes
+      b #2: contributed 23 of its 23 bytes
+
+    <0@x>: complete, 28 bytes
+      a #2: contributed 28 of its 28 bytes
+
+    4 messages: 4 complete, 0 incomplete
+
+    """
+  expect_run(
+    [
+      "{monday}{folder_data}{undated}{first}{tuesday}{second_mail}\n{no_id}",
+      archive_of([second_mail]) + no_id.replace("draft\n", "draft\nStatus: RO\n"),
+    ],
+    saved: "{monday}{second_mail}\n{first}{no_id}{undated}",
+    result: CommandResult { stdout: report },
+  )
+}
+
 test "rebuilding in two runs gives the same archive as in one, whatever the dates" with scenarios {
   a = "{each(Separator.all).line()}\nMessage-ID: <1>\n\nhel\n\n{monday}Message-ID: <2>\n\ntwo\n\n"
   with_archives(a, "{each(Separator.all).line()}\nMessage-ID: <1>\n\nhello\n\n", () => {
@@ -73,7 +109,6 @@ test "rebuilding in two runs gives the same archive as in one, whatever the date
 }
 
 test "a folder's own data isn't mail, and an archive may be empty" with scenarios {
-  folder_data = "X-IMAP: 1 2\nSubject: DON'T DELETE THIS MESSAGE -- FOLDER INTERNAL DATA\n\nhi\n\n"
   expect_run(["{monday}{folder_data}", ""], saved: "")
 
   // Anywhere else, it's a message that someone sent.

@@ -1,6 +1,6 @@
 // The zero bytes that a failed disk leaves.
 import server/scenarios { CommandResult, read_file, remove_file, run_command, write_file }
-import ../samples { archive_of, cut_noon_mail, monday, tuesday, zeros }
+import ../samples { archive_of, crlf, cut_noon_mail, monday, tuesday, zeros }
 import ./helpers { expect_run, hiding_problem, with_archives }
 import ./jumbles { Piece, jumble }
 
@@ -138,4 +138,24 @@ test "zeros are a message's last problem, unless it may have another inside it" 
   with_archives("{monday}Message-ID: <1>\n{a}", "{monday}Message-ID: <1>\n{b}", () => {
     expect run_command("a b -o new").stdout.contains("{before}\n{zeros_problem}{after}\n")
   })
+}
+
+test "a joined message with a block of zeros is incomplete too" with scenarios {
+  lead = crlf("X-GM-THRID: 7\nMessage-ID: <1@x>\n\nDear {zeros(512)}\nso long\n")
+  report = """
+    <1@x>: incomplete, 564 bytes
+      a #1: contributed 4 of its 4 body bytes
+      b #1: contributed 526 of its 526 body bytes, 522 found in no other copy
+      lined up by body, with the header and line endings of b #1
+      not kept from a #1: Lines
+    {zeros_problem}
+    1 message: 0 complete, 1 incomplete
+
+    """
+  expect_run(
+    [archive_of(["Lines: 2\nMessage-ID: <1@x>\n\nDear\n"]), "{crlf(monday)}{lead}\r\n"],
+    saved: archive_of([lead]),
+    result: CommandResult { exit_code: 1, stdout: report },
+    option: "--by-body",
+  )
 }
