@@ -5,9 +5,10 @@ import system
 import extra/mbox
 import extra/mime
 import ./fragments { Fragment }
+import ./hidden { find_hidden, may_hide_messages }
 import ./identity { Identity }
+import ./own_lines { find_own_size }
 import ./readings { Readings }
-import ./separators
 
 // No line of mail is longer than this (RFC 5322), so nor is a separator.
 const max_separator_bytes = 1000
@@ -108,8 +109,8 @@ fn Listing.add_archive(edit self, archive: Archive, corrections: Corrections) {
 }
 
 fn Listing.add(edit self, take place: Place, take stored: mbox.Message) {
-  is_suspect = place.own_size > 0 or separators.may_hide_messages(stored.bytes)
-  has_from_line = is_suspect or separators.has_from_line(stored.bytes)
+  is_suspect = place.own_size > 0 or may_hide_messages(stored.bytes)
+  has_from_line = is_suspect or own_lines.has_from_line(stored.bytes)
   is_mail = not (place.number == 1 and is_folder_data(stored))
 
   // The start of 1970 is what an mbox writer puts when it has no date, as this program's does.
@@ -129,7 +130,7 @@ fn Listing.add(edit self, take place: Place, take stored: mbox.Message) {
 fn Listing.add_hidden_messages(edit self, edit corrections: Map<Text, Corrections>) -> Bool {
   var found = List<(Place, Size)>(), in_fitting = List<(Place, Size)>()
   for (place, suspect) in @suspects {
-    hidden = separators.find_hidden(read_stored(place), place.own_size, identity => {
+    hidden = find_hidden(read_stored(place), place.own_size, identity => {
       entry = @entries.get(identity) else return []
       entry.places.map(other => read_copy(other, identity))
     })
@@ -172,7 +173,7 @@ fn Listing.add_own_lines(self, edit corrections: Map<Text, Corrections>) -> Bool
 
       end = @sizes.get(place.archive.name) else panic("it's listed")
       stored = read_stored(Place { ..place, size: min(place.size + reach, end - place.start) })
-      own_size = separators.find_own_size(stored, place.size, copies) else continue
+      own_size = find_own_size(stored, place.size, copies) else continue
       corrections.get_or_insert(place.archive.name, Corrections {}).own_sizes[place.start] =
         own_size
       has_found = true

@@ -1,168 +1,9 @@
-// Finds messages that are hidden in a cut copy.
-//
-// The mbox reader passes over a separator that was added straight after a cut in mid-line. It also
-// passes over any that come before the end of a cut copy's Content-Length, if that happens to be
-// where a later message ends. But a whole message can have such text in it too, as a patch does, so
-// it only counts if something shows that the copy was cut there.
-//
-// The reader can also end a cut copy too soon, at a From line of its own. `find_own_size` undoes
-// that.
+// Recognizes what looks like a separator, the From line that starts each message of an archive.
+// Unlike the mbox reader, this also looks in mid-line, where one follows a cut.
 import extra/mbox
-import extra/mime
-import ./fragments { Fragment }
-import ./headers { first_difference }
-import ./identity { Identity }
-import ./joins { Lineup }
-import ./lengths { find_lengths }
-import ./readings { Readings }
-import ./rebuild { rebuild }
-
-// `starts` has the offset of each hidden message's separator line. `may_be_more` means that
-// something else looks like a message, but nothing shows whether it is one.
-// `start_in_fitting` is one more start, which is inside a copy whose Content-Length fits.
-pub data Hidden {
-  starts: List<Size> = [],
-  start_in_fitting: Size? = none,
-  may_be_more: Bool = false,
-}
-
-// Whether a message is worth passing to `find_hidden`. Few are.
-pub fn may_hide_messages(bytes: [u8]) -> Bool { not find_candidates(bytes, 0).is_empty() }
-
-// Whether a message is worth passing to `find_own_size`, as one of the others.
-pub fn has_from_line(bytes: [u8]) -> Bool {
-  bytes.contains("\nFrom ") or bytes.contains("\n>From ")
-}
-
-// `stored` starts with a copy that was taken to end at `end`, and has what follows it in its
-// archive. Returns where the last separator from there on ends that one of its `others` has too.
-pub fn find_own_size(stored: [u8], end: Size, others: [Readings]) -> Size? {
-  starts = find_candidates(stored, end)
-  line = first_line(stored[try starts.first()..])
-  counts = others
-    .filter(other => other[0].bytes.contains(line))
-    .map(other => count_shared_lines(other, stored, starts))
-
-  last = try starts[..try counts.max()].last()
-  last + stored[last..].find_or_end('\n')
-}
-
-// `stored` is what was taken for one message, with its separator line. Its first `own_size` bytes
-// hide nothing. `copies_of` returns the copies that all the archives have of a message.
-pub fn find_hidden<E>(
-  stored: [u8],
-  own_size: Size,
-  copies_of: fn(Identity) -> List<Readings> fails E,
-) -> Hidden {
-  pieces = split(stored, own_size)
-  last = pieces.last() else return Hidden {}
-
-  var hidden = Hidden {}
-  for at in 1..pieces.size {
-    piece = pieces[at - 1]
-    next = pieces[at]
-    if piece.has_length_of(stored[piece.start..]) {
-      inside = find_in_fitting(stored, piece, pieces[at..], copies_of(piece.identity))
-      hidden.start_in_fitting = inside.start_in_fitting
-      hidden.may_be_more = hidden.may_be_more or inside.may_be_more
-      break
-    }
-
-    if copies_of(piece.identity).any(other => piece.is_cut_from(other, next)) {
-      hidden.starts.push(next.start)
-      continue
-    }
-
-    // The next pieces may be the copy's own, if another has them too and shows a cut after them.
-    if at == 1 and pieces.size > 2 {
-      cut = find_shown_cut(stored, piece, pieces[at..], copies_of(piece.identity))
-      if cut is some(start) and start > next.start { return find_hidden(stored, start, copies_of) }
-    }
-
-    if piece.is_closed_in(last) { break }
-    if not next.has_id() { continue }
-
-    // A copy that's cut before its Message-ID has no others, but the next one's show where it
-    // starts.
-    is_known_start = not piece.stored.ends_with("\n")
-      and not piece.has_id()
-      and copies_of(next.identity).any(other => next.agrees_with(other))
-    if is_known_start or piece.boundary is not none {
-      hidden.starts.push(next.start)
-    } else {
-      hidden.may_be_more = true
-    }
-  }
-
-  hidden
-}
-
-// A copy whose length fits may be whole, with anything at all pasted into it. So only its own
-// boundary and its `others` can show a cut. It starts with `first`, and the `later` pieces are
-// inside it. This only finds the first hidden message, as the rest are listed again from there.
-fn find_in_fitting(stored: [u8], first: Piece, later: [Piece], others: [Readings]) -> Hidden {
-  if find_shown_cut(stored, first, later, others) is some(start) {
-    return Hidden { start_in_fitting: start }
-  }
-
-  if first.is_closed_in(later[later.size - 1]) { return Hidden {} }
-
-  next = later.first_where(piece => piece.has_id()) else return Hidden {}
-  if first.boundary_shows_end(later) {
-    Hidden { start_in_fitting: next.start }
-  } else {
-    Hidden { may_be_more: true }
-  }
-}
-
-// Returns the start of the first later piece where another copy goes on differently, after agreeing
-// with all that comes before it.
-fn find_shown_cut(stored: [u8], first: Piece, later: [Piece], others: [Readings]) -> Size? {
-  starts: List<Size> = later.map(piece => piece.start - first.start)
-  cuts = others.filter_map(other => {
-    next = try later.get(count_shared_lines(other, stored[first.start..], starts))
-    overlap = try Overlap.of(readings.read_as_one(stored[first.start..next.start]), other)
-    if overlap.goes_on_differently(next) { next.start } else { none }
-  })
-
-  cuts.min()
-}
-
-// What's stored from one thing that looks like a separator to the next, read as a message.
-type Piece { start: Size, stored: [u8], readings: Readings, identity: Identity, boundary: Text? }
-
-// Returns none unless that's one message. Only the first can have From lines of its own.
-fn Piece.of(stored: [u8], start: Size, end: Size) -> Piece? {
-  found = if start == 0 {
-    readings.read_as_one(stored[..end])
-  } else {
-    try readings.read(stored[start..end])
-  }
-
-  identity = Identity.of(found[0].bytes)
-  boundary = mime.Headers.parse(found[0].bytes).param_lossy("Content-Type", "boundary")
-  Piece { start, stored: stored[start..end], readings: found, identity, boundary }
-}
-
-fn split(stored: [u8], own_size: Size) -> List<Piece> {
-  ends = find_candidates(stored, max(stored.find_or_end('\n'), own_size)) + [stored.size]
-  var pieces = List<Piece>(), start: Size = 0
-  for at, end in ends {
-    // In mid-line, a separator also has to have a Message-ID after it.
-    if ends.get(at + 1) is some(next_end) and not stored[..end].ends_with("\n") {
-      if Piece.of(stored, end, next_end)?.identity is not some(:message_id(_)) { continue }
-    }
-
-    piece = Piece.of(stored, start, end) else continue
-    pieces.push(piece)
-    start = end
-  }
-
-  pieces
-}
 
 // Returns where each thing that looks like a separator starts, from the offset `first` on.
-fn find_candidates(bytes: [u8], first: Size) -> List<Size> {
+pub fn find_candidates(bytes: [u8], first: Size) -> List<Size> {
   var starts = List<Size>(), at: Int = first
   while bytes[at..].find_bytes("From ") is some(distance) {
     start = at + distance
@@ -202,103 +43,4 @@ fn read_separator(line: [u8]) -> mbox.Message? {
   messages.pop()
 }
 
-fn first_line(bytes: [u8]) -> [u8] { bytes.cut('\n').0.trim_end_chars("\r") }
-
-// A copy as it's compared, and the sure bytes of another that agrees with it.
-type Overlap { own: List<u8>, other: List<u8> }
-
-// Copies that are disputed get the second try of --by-body, so it may have just their bodies.
-fn Overlap.of(own: Readings, other: Readings) -> Overlap? {
-  if Overlap.of_pair(readings.choose([own, other])) is some(whole) { return whole }
-
-  lineup = Lineup.of([own, other])
-  header = try lineup.headers[1]
-  if first_difference(lineup.headers) is not none { return none }
-
-  // Any whole header goes on from one that's cut in mid-line, even if there's no body after it.
-  is_cut_in_field = lineup.headers[0] is none and not own[0].bytes.ends_with("\n")
-  if is_cut_in_field {
-    Overlap { own: [], other: header.raw }
-  } else {
-    Overlap.of_pair(lineup.bodies)
-  }
-}
-
-// Returns none if they're disputed.
-fn Overlap.of_pair(pair: [Fragment]) -> Overlap? {
-  rebuilt = rebuild(pair)
-  if rebuilt.is_disputed { return none }
-  Overlap { own: rebuilt.copies[0], other: pair[1].sure_bytes() }
-}
-
-// Whether the other copy goes on with something other than the next piece's separator line.
-fn Overlap.goes_on_differently(self, next: Piece) -> Bool {
-  line = first_line(@other[min(@own.size, @other.size)..].trim_start_chars(before_separator))
-
-  // It may itself be cut in that line, with more mail straight after.
-  end = find_candidates(line, min(1, line.size)).first() else line.size
-  not first_line(next.stored).starts_with(line[..end])
-}
-
-const before_separator = ascii_set("\r\n>")
-const line_ending = ascii_set("\r\n")
-
-// How many of the lines at `starts` the other copy has too. One that has a line has all those
-// before it, and most have the last.
-fn count_shared_lines(other: Readings, stored: [u8], starts: [Size]) -> Size {
-  last = starts.last() else return 0
-  if has_line(other, stored, last) { return starts.size }
-  starts[..starts.size - 1].partition_point(start => has_line(other, stored, start))
-}
-
-// Whether the other copy agrees with the stored one up to `start`, and has the same line there.
-fn has_line(other: Readings, stored: [u8], start: Size) -> Bool {
-  after = stored[start..].cut('\n').1 else []
-  own = readings.read_as_one(stored[..stored.size - after.size])
-  overlap = Overlap.of(own, other) else return false
-  if overlap.own.is_empty() { return false }  // It's cut in its header, and was set aside.
-
-  rest = overlap.other.strip_prefix(overlap.own.trim_end_chars(line_ending)) else return false
-
-  // The stored line may have been cut and then ended, if nothing comes before the next separator.
-  first_line(rest).is_empty() or "From ".starts_with(after.trim_start().first_items("From ".size))
-}
-
-fn Piece.has_id(self) -> Bool { @identity is :message_id(_) }
-
-fn Piece.has_whole_header(self) -> Bool { @stored.contains("\n\n") or @stored.contains("\n\r\n") }
-
-fn Piece.agrees_with(self, other: Readings) -> Bool {
-  not @starts_in_header_of(other) and Overlap.of(@readings, other) is not none
-}
-
-fn Piece.is_cut_from(self, other: Readings, next: Piece) -> Bool {
-  if not @has_whole_header() and next.starts_in_header_of(other) { return false }
-  Overlap.of(@readings, other)?.goes_on_differently(next) else false
-}
-
-// Whether the other copy's header has this one's separator too, and so is in the same doubt.
-// Lining up their bodies would miss that.
-fn Piece.starts_in_header_of(self, other: Readings) -> Bool {
-  header = mime.Headers.parse(other[0].bytes).raw
-  find_candidates(header, 0).any(start => first_line(header[start..]) == first_line(@stored))
-}
-
-// Whether it has a whole header, with a Content-Length that fits `stored`, which starts with it.
-fn Piece.has_length_of(self, stored: [u8]) -> Bool {
-  @has_whole_header() and find_lengths(stored).any(length => length.fits)
-}
-
-// Whether its closing boundary never comes, or is the last thing in it.
-fn Piece.boundary_shows_end(self, later: [Piece]) -> Bool {
-  boundary = @boundary else return false
-  epilogue = @stored.cut_bytes("\n--{boundary}--").1 else []
-  epilogue.trim().is_empty() and not later.any(piece => @is_closed_in(piece))
-}
-
-// Whether the later piece has this one's closing boundary. Some senders always use the same
-// boundary, so it doesn't count if that piece has it for its own.
-fn Piece.is_closed_in(self, later: Piece) -> Bool {
-  boundary = @boundary else return false
-  later.boundary != @boundary and later.stored.contains("\n--{boundary}--")
-}
+pub fn first_line(bytes: [u8]) -> [u8] { bytes.cut('\n').0.trim_end_chars("\r") }
