@@ -7,7 +7,7 @@
 import extra/mime
 import ./identity { Identity }
 import ./lengths { find_lengths }
-import ./overlaps { Overlap, count_shared_lines }
+import ./overlaps { copies_agree, count_shared_lines, goes_on_differently }
 import ./readings { Readings }
 import ./separators { find_candidates, first_line }
 
@@ -97,8 +97,8 @@ fn find_shown_cut(stored: [u8], first: Piece, later: [Piece], others: [Readings]
   starts: List<Size> = later.map(piece => piece.start - first.start)
   cuts = others.filter_map(other => {
     next = try later.get(count_shared_lines(other, stored[first.start..], starts))
-    overlap = try Overlap.of(readings.read_as_one(stored[first.start..next.start]), other)
-    if overlap.goes_on_differently(next.stored) { next.start } else { none }
+    own = readings.read_as_one(stored[first.start..next.start])
+    if goes_on_differently(own, other, next.stored) { next.start } else { none }
   })
 
   cuts.min()
@@ -142,12 +142,12 @@ fn Piece.has_id(self) -> Bool { @identity is :message_id(_) }
 fn Piece.has_whole_header(self) -> Bool { @stored.contains("\n\n") or @stored.contains("\n\r\n") }
 
 fn Piece.agrees_with(self, other: Readings) -> Bool {
-  not @starts_in_header_of(other) and Overlap.of(@readings, other) is not none
+  not @starts_in_header_of(other) and copies_agree(@readings, other)
 }
 
 fn Piece.is_cut_from(self, other: Readings, next: Piece) -> Bool {
   if not @has_whole_header() and next.starts_in_header_of(other) { return false }
-  Overlap.of(@readings, other)?.goes_on_differently(next.stored) else false
+  goes_on_differently(@readings, other, next.stored)
 }
 
 // Whether the other copy's header has this one's separator too, and so is in the same doubt.
