@@ -135,8 +135,10 @@ fn Listing.add_hidden_messages(edit self, edit corrections: Map<Text, Correction
       entry.places.map(other => read_copy(other, identity))
     })
 
-    for start in hidden.starts { found.push((place, start)) }
-    if hidden.start_in_fitting is some(start) { in_fitting.push((place, start)) }
+    for start in hidden.starts {
+      edit starts = if start.is_in_fitting_copy { in_fitting } else { found }
+      starts.push((place, start.offset))
+    }
 
     if hidden.may_be_more {
       @warnings.push("{place.name()} may be a cut message with another inside it")

@@ -11,98 +11,131 @@ import ./overlaps { copies_agree, count_shared_lines, goes_on_differently }
 import ./readings { Readings }
 import ./separators { find_candidates, first_line }
 
-// `starts` has the offset of each hidden message's separator line. `may_be_more` means that
-// something else looks like a message, but nothing shows whether it is one.
-// `start_in_fitting` is one more start, which is inside a copy whose Content-Length fits.
-pub data Hidden {
-  starts: List<Size> = [],
-  start_in_fitting: Size? = none,
-  may_be_more: Bool = false,
-}
+// `may_be_more` means that something else looks like a message, but nothing shows whether it's one.
+pub data Hidden { starts: List<Start> = [], may_be_more: Bool = false }
+
+// Where a hidden message's separator line is, and whether the Content-Length of the copy that hides
+// it fits.
+pub data Start { offset: Size, is_in_fitting_copy: Bool }
 
 // Whether a message is worth passing to `find_hidden`. Few are.
 pub fn may_hide_messages(bytes: [u8]) -> Bool { not find_candidates(bytes, 0).is_empty() }
 
-// `stored` is what was taken for one message, with its separator line. Its first `own_size` bytes
-// hide nothing. `copies_of` returns the copies that all the archives have of a message.
+// `stored` is what was taken for one message, with its separator line. Nothing is hidden before the
+// offset `search_from`. `copies_of` returns the copies that all the archives have of a message.
 pub fn find_hidden<E>(
   stored: [u8],
-  own_size: Size,
+  search_from: Size,
   copies_of: fn(Identity) -> List<Readings> fails E,
 ) -> Hidden {
-  pieces = split(stored, own_size)
-  last = pieces.last() else return Hidden {}
-
-  var hidden = Hidden {}
-  for at in 1..pieces.size {
-    piece = pieces[at - 1]
-    next = pieces[at]
-    if piece.has_length_of(stored[piece.start..]) {
-      inside = find_in_fitting(stored, piece, pieces[at..], copies_of(piece.identity))
-      hidden.start_in_fitting = inside.start_in_fitting
-      hidden.may_be_more = hidden.may_be_more or inside.may_be_more
-      break
+  var pieces = split(stored, search_from), at = 0, hidden = Hidden {}
+  while at + 1 < pieces.size {
+    suspect = Suspect.of(stored, pieces[at], pieces[at + 1..])
+    match suspect.judge(copies_of) {
+      :cut_at(offset) => hidden.starts.push(Start { offset, is_in_fitting_copy: suspect.fits })
+      :in_doubt => hidden.may_be_more = true
+      :no_message => {}
+      :all_own => break
+      :own_up_to(offset) => {
+        pieces = split(stored, offset)
+        continue
+      }
     }
 
-    if copies_of(piece.identity).any(other => piece.is_cut_from(other, next)) {
-      hidden.starts.push(next.start)
-      continue
-    }
-
-    // The next pieces may be the copy's own, if another has them too and shows a cut after them.
-    if at == 1 and pieces.size > 2 {
-      cut = find_shown_cut(stored, piece, pieces[at..], copies_of(piece.identity))
-      if cut is some(start) and start > next.start { return find_hidden(stored, start, copies_of) }
-    }
-
-    if piece.is_closed_in(last) { break }
-    if not next.has_id() { continue }
-
-    // A copy that's cut before its Message-ID has no others, but the next one's show where it
-    // starts.
-    is_known_start = not piece.stored.ends_with("\n")
-      and not piece.has_id()
-      and copies_of(next.identity).any(other => next.agrees_with(other))
-    if is_known_start or piece.boundary is not none {
-      hidden.starts.push(next.start)
-    } else {
-      hidden.may_be_more = true
-    }
+    // Its verdict covers all the later pieces. Any after a cut are listed again from there.
+    if suspect.fits { break }
+    at += 1
   }
 
   hidden
 }
 
-// A copy whose length fits may be whole, with anything at all pasted into it. So only its own
-// boundary and its `others` can show a cut. It starts with `first`, and the `later` pieces are
-// inside it. This only finds the first hidden message, as the rest are listed again from there.
-fn find_in_fitting(stored: [u8], first: Piece, later: [Piece], others: [Readings]) -> Hidden {
-  if find_shown_cut(stored, first, later, others) is some(start) {
-    return Hidden { start_in_fitting: start }
+// ## The signs of a cut
+
+// A copy that starts with the piece `first`, and may end before any of the `later` ones. If its
+// Content-Length `fits` them all, it may be whole with anything at all pasted into it, so each sign
+// has to be surer.
+type Suspect { stored: [u8], first: read Piece, later: [Piece], fits: Bool }
+
+fn Suspect.of(stored: [u8], first: Piece, later: [Piece]) -> Suspect {
+  fits = first.has_whole_header() and find_lengths(stored[first.start..]).any(length => length.fits)
+  Suspect { stored, first, later, fits }
+}
+
+type Verdict =
+  | cut_at(Size)     // A hidden message starts there.
+  | in_doubt         // What comes next looks like a message, but there's no sign of a cut.
+  | no_message       // What comes next has no Message-ID, and there's no sign of a cut.
+  | all_own          // All the later pieces are the copy's own.
+  | own_up_to(Size)  // Those before there are its own, so it has to be judged again with them.
+
+// There are three signs, and NOTES.md has them in the same order.
+fn Suspect.judge<E>(self, copies_of: fn(Identity) -> List<Readings> fails E) -> Verdict {
+  // 1. Another copy goes on differently.
+  if @compare_with(copies_of(@first.identity)) is some(verdict) { return verdict }
+
+  // The other two need a Message-ID after the separator, and give way to a closing boundary.
+  if @first.is_closed_in(@later[@later.size - 1]) { return :all_own }
+  next = @next_message() else return :no_message
+
+  // 2. Its boundary shows that it has ended.
+  if @boundary_shows_end() { return :cut_at(next.start) }
+
+  // 3. It's cut before its Message-ID, so it has no other copies, but the next message has one.
+  if @is_cut_before_id() and copies_of(next.identity).any(other => next.agrees_with(other)) {
+    return :cut_at(next.start)
   }
 
-  if first.is_closed_in(later[later.size - 1]) { return Hidden {} }
+  :in_doubt
+}
 
-  next = later.first_where(piece => piece.has_id()) else return Hidden {}
-  if first.boundary_shows_end(later) {
-    Hidden { start_in_fitting: next.start }
-  } else {
-    Hidden { may_be_more: true }
-  }
+// Returns none if the other copies show nothing.
+fn Suspect.compare_with(self, others: [Readings]) -> Verdict? {
+  if @fits { return :cut_at(try @find_shown_cut(others)) }
+
+  next = @later[0]
+  if others.any(other => @first.is_cut_from(other, next)) { return :cut_at(next.start) }
+
+  // They may have the next piece too, and show a cut after it. But only the piece that `stored`
+  // starts with can take in others, so any later one has to wait until it's listed by itself.
+  if @first.start > 0 or @later.size == 1 { return none }
+  cut = try @find_shown_cut(others)
+  if cut > next.start { :own_up_to(cut) } else { none }
 }
 
 // Returns the start of the first later piece where another copy goes on differently, after agreeing
 // with all that comes before it.
-fn find_shown_cut(stored: [u8], first: Piece, later: [Piece], others: [Readings]) -> Size? {
-  starts: List<Size> = later.map(piece => piece.start - first.start)
+fn Suspect.find_shown_cut(self, others: [Readings]) -> Size? {
+  starts: List<Size> = @later.map(piece => piece.start - @first.start)
   cuts = others.filter_map(other => {
-    next = try later.get(count_shared_lines(other, stored[first.start..], starts))
-    own = readings.read_as_one(stored[first.start..next.start])
+    next = try @later.get(count_shared_lines(other, @stored[@first.start..], starts))
+    own = readings.read_as_one(@stored[@first.start..next.start])
     if goes_on_differently(own, other, next.stored) { next.start } else { none }
   })
 
   cuts.min()
 }
+
+// A copy whose length fits is only judged once, so it looks past pieces that have no Message-ID.
+fn Suspect.next_message(self) -> read Piece? {
+  (if @fits { @later } else { @later[..1] }).first_where(piece => piece.has_id())
+}
+
+// It's enough to have a boundary that the last piece doesn't close. But if the length fits, the
+// closing boundary must never come, or be the last thing before the next piece.
+fn Suspect.boundary_shows_end(self) -> Bool {
+  boundary = @first.boundary else return false
+  if not @fits { return true }
+
+  epilogue = @first.stored.cut_bytes("\n--{boundary}--").1 else []
+  epilogue.trim().is_empty() and not @later.any(piece => @first.is_closed_in(piece))
+}
+
+fn Suspect.is_cut_before_id(self) -> Bool {
+  not @fits and not @first.has_id() and not @first.stored.ends_with("\n")
+}
+
+// ## Pieces
 
 // What's stored from one thing that looks like a separator to the next, read as a message.
 type Piece { start: Size, stored: [u8], readings: Readings, identity: Identity, boundary: Text? }
@@ -120,8 +153,8 @@ fn Piece.of(stored: [u8], start: Size, end: Size) -> Piece? {
   Piece { start, stored: stored[start..end], readings: found, identity, boundary }
 }
 
-fn split(stored: [u8], own_size: Size) -> List<Piece> {
-  ends = find_candidates(stored, max(stored.find_or_end('\n'), own_size)) + [stored.size]
+fn split(stored: [u8], search_from: Size) -> List<Piece> {
+  ends = find_candidates(stored, max(stored.find_or_end('\n'), search_from)) + [stored.size]
   var pieces = List<Piece>(), start: Size = 0
   for at, end in ends {
     // In mid-line, a separator also has to have a Message-ID after it.
@@ -155,18 +188,6 @@ fn Piece.is_cut_from(self, other: Readings, next: Piece) -> Bool {
 fn Piece.starts_in_header_of(self, other: Readings) -> Bool {
   header = mime.Headers.parse(other[0].bytes).raw
   find_candidates(header, 0).any(start => first_line(header[start..]) == first_line(@stored))
-}
-
-// Whether it has a whole header, with a Content-Length that fits `stored`, which starts with it.
-fn Piece.has_length_of(self, stored: [u8]) -> Bool {
-  @has_whole_header() and find_lengths(stored).any(length => length.fits)
-}
-
-// Whether its closing boundary never comes, or is the last thing in it.
-fn Piece.boundary_shows_end(self, later: [Piece]) -> Bool {
-  boundary = @boundary else return false
-  epilogue = @stored.cut_bytes("\n--{boundary}--").1 else []
-  epilogue.trim().is_empty() and not later.any(piece => @is_closed_in(piece))
 }
 
 // Whether the later piece has this one's closing boundary. Some senders always use the same

@@ -11,9 +11,7 @@ fn with_length(header: Str, body: Str) -> Text { "{header}Content-Length: {body.
 fn hidden_in(stored: Str, others: [Text] = []) -> List<Text> {
   copies = (others + [stored]).map(one => readings.read(one) else panic("it's one message"))
   hidden = find_hidden(stored, 0, id => copies.filter(one => Identity.of(one[0].bytes) == id))
-  var starts = copy hidden.starts
-  if hidden.start_in_fitting is some(start) { starts.push(start) }
-  lines: List<Text> = starts.map(start => "{stored[start..].cut('\n').0}\n")
+  lines: List<Text> = hidden.starts.map(start => "{stored[start.offset..].cut('\n').0}\n")
   if hidden.may_be_more { lines + ["?"] } else { lines }
 }
 
