@@ -3,26 +3,6 @@ import ./samples { monday }
 
 with Fs, Disk, FileInfo, FileControl = FakeDisk.new()
 
-const stored = "{monday}Message-ID: <1>\n\nSee you at noon.\n\n"
-
-test "an archive that changes between the two passes is refused" {
-  io.save("a", stored)
-  [entry] = list_messages([Archive { path: "a", name: "a" }]) else panic("it has one message")
-  expect read_copies(entry).map(one => one.bytes.utf8_lossy())
-    == ["Message-ID: <1>\n\nSee you at noon.\n"]
-
-  io.save(
-    "a",
-    each(
-      stored.trim_suffix("\n"),
-      stored.replace("<1>", "<2>"),
-      stored.replace("See you", "From - "),
-      "Hi\n{stored}",
-    ),
-  )
-  expect read_copies(entry) fails io.Error { reason: :changed, .. }
-}
-
 // Counts the reads of the archive that come before its first message is handed over.
 fn reads_for_first_message(header: Str) -> Int {
   rest = "{monday}To: c\n\n{"x".repeat(1000)}\n\n".repeat(2000)

@@ -5,9 +5,11 @@ import file_details
 import io
 import system
 import extra/mbox
-import ./archives { Archive, Entry }
+import ./archives { Archive }
 import ./drafts { is_draft_of }
+import ./fetch
 import ./joins { Lineup }
+import ./listing { Entry }
 import ./rebuild { Rebuilt, rebuild }
 import ./report { Report, is_complete }
 
@@ -120,7 +122,7 @@ fn in_name_order(files: [cli.File]) -> List<Archive> {
 fn reassemble(sources: [Archive], out: Output, is_by_body: Bool) -> Report {
   // Each message is rebuilt from the copies that were read for it, and is reported as it's saved.
   claim before Report.add(_, entry, rebuilt) {
-    last archives.read_copies(entry) returned fragments
+    last fetch.read_copies(entry) returned fragments
       and last line_up(entry, is_by_body and rebuild(fragments).is_disputed) returned lineup
       and rebuilt == lineup.improve(rebuild(fragments))
   }
@@ -131,14 +133,14 @@ fn reassemble(sources: [Archive], out: Output, is_by_body: Bool) -> Report {
 
   // The option only changes a disputed message, and never takes a byte from it.
   claim before Report.add(_, entry, rebuilt) {
-    last archives.read_copies(entry) returned fragments
+    last fetch.read_copies(entry) returned fragments
       and rebuilt.bytes.starts_with(rebuild(fragments).bytes)
       and (rebuilt == rebuild(fragments) or (is_by_body and rebuild(fragments).is_disputed))
   }
 
   // No message goes uncounted, and the count of incomplete ones is 0 only if there are none.
   claim if succeeds {
-    last archives.list_messages(sources) returned entries
+    last listing.list_messages(sources) returned entries
       and result.complete + result.incomplete == entries.size
   }
 
@@ -148,13 +150,13 @@ fn reassemble(sources: [Archive], out: Output, is_by_body: Bool) -> Report {
   // read, and still was when the last message was written.
   claim if succeeds and out.may_replace { save_over(path: out.path) returned _ }
   claim if succeeds and not out.may_replace { io.save_with(path: out.path) returned _ }
-  claim before archives.list_messages(_) { out.may_replace or io.exists(out.path) returned false }
+  claim before listing.list_messages(_) { out.may_replace or io.exists(out.path) returned false }
   claim if succeeds and not out.may_replace {
     after write_messages returned _ { io.exists(out.path) returned false }
   }
 
   out.check_name(sources)
-  entries = archives.list_messages(sources)
+  entries = listing.list_messages(sources)
   var report = Report()
   out.check_name(sources)  // A plain save would take the mode of a file that has appeared since.
   out.save(add => {
@@ -168,13 +170,13 @@ fn reassemble(sources: [Archive], out: Output, is_by_body: Bool) -> Report {
 fn write_messages(entries: [Entry], is_by_body: Bool, add: fn([u8]) fails io.Error) -> Report {
   // `reassemble` claims these too, and they're quicker to prove here.
   claim before Report.add(_, entry, rebuilt) {
-    last archives.read_copies(entry) returned fragments
+    last fetch.read_copies(entry) returned fragments
       and rebuilt.bytes.starts_with(rebuild(fragments).bytes)
       and (rebuilt == rebuild(fragments) or (is_by_body and rebuild(fragments).is_disputed))
   }
 
   claim before Report.add(_, entry, rebuilt) {
-    last archives.read_copies(entry) returned fragments
+    last fetch.read_copies(entry) returned fragments
       and last line_up(entry, is_by_body and rebuild(fragments).is_disputed) returned lineup
       and rebuilt == lineup.improve(rebuild(fragments))
   }
@@ -192,7 +194,7 @@ fn write_messages(entries: [Entry], is_by_body: Bool, add: fn([u8]) fails io.Err
     // This is what ties the exit code to the copies.
     invariant (report.incomplete == 0) == is_all_complete()
 
-    fragments = archives.read_copies(entry)
+    fragments = fetch.read_copies(entry)
     first = rebuild(fragments)
     lineup = line_up(entry, is_by_body and first.is_disputed)
     rebuilt = lineup.improve(first)
@@ -210,11 +212,11 @@ fn line_up(entry: Entry, is_wanted: Bool) -> Lineup {
   }
 
   claim if succeeds and is_wanted {
-    last archives.read_readings(entry) returned copies
+    last fetch.read_readings(entry) returned copies
       and every at, found in copies { found.has(result.fragments[at]) }
   }
 
-  Lineup.of(if is_wanted { archives.read_readings(entry) } else { [] })
+  Lineup.of(if is_wanted { fetch.read_readings(entry) } else { [] })
 }
 
 // Whether each message that has been rebuilt so far is complete.

@@ -1,9 +1,10 @@
 // Words what became of each message.
 import printf
 import extra/mime
-import ./archives { Entry, Place }
+import ./archives { Place }
 import ./flaws { Flaw, find_flaws, has_zero_block, parse_limits, stops_short }
 import ./identity { Identity }
+import ./listing { Entry }
 import ./parts { find_gaps }
 import ./rebuild { Rebuilt }
 
