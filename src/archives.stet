@@ -12,8 +12,11 @@ const zero_chunk_bytes = 1 << 16
 pub data Archive { path: Path, name: Text }
 
 // Where a copy is stored, with its separator line. `number` counts its archive's messages from 1.
-// In its first `own_size` bytes, any other line that looks like a separator is its own.
-pub data Place { archive: Archive, number: Int, start: Size, size: Int, own_size: Size = 0 }
+pub data Place { archive: Archive, number: Int, start: Size, size: Int, extent: Extent = :as_read }
+
+// Whether a copy ends where the mbox reader says, or has been extended past From lines of its own.
+// `own_end` is where the last of those ends, counted from the copy's start.
+pub type Extent = as_read | extended(own_end: Size)
 
 pub fn Place.name(self) -> Text { "{@archive.name} #{@number}" }
 
@@ -28,9 +31,21 @@ pub Unusable is Shown {
   }
 }
 
-// Where the mbox reader is wrong about an archive. `breaks` are where messages start that it would
-// pass over. `own_sizes` has the start and `own_size` of each copy that it would end too soon.
-pub data Corrections { breaks: List<Size> = [], own_sizes: Map<Size, Size> = Map() }
+// How the mbox reader is wrong about a copy. It passes over the start of another message, or it
+// stops before the end of a From line that's the copy's own. Both count from the copy's start.
+pub type Correction = split_at(Size) | extend_to(Size)
+
+// All those of one archive, by their offsets in it. `extents` goes by each copy's start.
+pub type Corrections { breaks: List<Size> = [], extents: Map<Size, Extent> = Map() }
+
+pub fn Corrections.new() -> Corrections { Corrections {} }
+
+pub fn Corrections.add(edit self, place: Place, correction: Correction) {
+  match correction {
+    :split_at(offset) => @breaks.push(place.start + offset)
+    :extend_to(own_end) => @extents[place.start] = :extended(own_end)
+  }
+}
 
 // `size` is how much of the file is read, which leaves out any damage that the warnings name.
 pub data Scanned { size: Size, warnings: List<Text> }
@@ -63,8 +78,8 @@ pub fn Archive.scan(
   }
 }
 
-// Visits the messages in the archive's first `size` bytes. One that has From lines of its own is
-// only given up to the first of them, though its place has all of it.
+// Visits the messages in the archive's first `size` bytes. One that's extended is only given up to
+// its first From line, though its place has all of it.
 fn each_message(
   file: io.File,
   archive: Archive,
@@ -75,12 +90,12 @@ fn each_message(
   var number = 0, unfinished: (Size, mbox.Message)? = none
   each_stretch(file, corrections.breaks.sorted() + [size], (first, end, stretch) => {
     (start, stored) = unfinished.take() else (first, stretch)
-    own_size = corrections.own_sizes.get(start) else 0
-    if end - start < own_size {
+    extent = corrections.extents.get(start) else :as_read
+    if extent is :extended(own_end) and end - start < own_end {
       unfinished = (start, stored)
     } else {
       number += 1
-      visit(Place { archive, number, start, size: end - start, own_size }, stored)
+      visit(Place { archive, number, start, size: end - start, extent }, stored)
     }
   })
 

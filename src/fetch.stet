@@ -33,15 +33,14 @@ pub fn read_readings(entry: Entry) -> List<Readings> {
   copies
 }
 
-pub fn read_copy(place: Place, identity: Identity) -> Readings {
+fn read_copy(place: Place, identity: Identity) -> Readings {
   claim if succeeds { Identity.of(result[0].bytes) == identity }
 
   path = place.archive.path
   stored = read_stored(place)
-  found = if place.own_size > 0 {
-    readings.read_as_one(stored)
-  } else {
-    readings.read(stored) else fail io.error(path, :changed)
+  found = match place.extent {
+    :as_read => readings.read(stored) else fail io.error(path, :changed)
+    :extended(_) => readings.read_as_one(stored)
   }
 
   if Identity.of(found[0].bytes) != identity { fail io.error(path, :changed) }

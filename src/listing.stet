@@ -7,12 +7,12 @@
 import system
 import extra/mbox
 import extra/mime
-import ./archives { Archive, Corrections, Place }
+import ./archives { Archive, Correction, Corrections, Place }
 import ./fetch
 import ./fragments { Fragment }
 import ./hidden { find_hidden, may_hide_messages }
 import ./identity { Identity }
-import ./own_lines { find_own_size }
+import ./own_lines { find_own_end }
 
 // What a separator line says about a message.
 pub data Envelope { sender: Text, received_at: Moment? }
@@ -28,20 +28,26 @@ pub data Entry {
 
 // Returns the messages of all the archives, oldest first.
 pub fn list_messages(archives: [Archive]) -> List<Entry> {
-  // The archives are listed again whenever a copy turns out to end somewhere else. Hidden messages
-  // come first, or their separators would pass for a copy's own lines.
   var corrections = Map<Text, Corrections>()
   loop {
     var listing = Listing.of(archives, corrections)
-    if listing.add_hidden_messages(edit corrections) { continue }
-    if listing.add_own_lines(edit corrections) { continue }
 
-    for warning in listing.warnings { Log.line("reassemble: {system.unquoted_line(warning)}") }
-    var messages = listing.entries.values()
-    messages.sort_by(entry => (entry.envelope.sort_key(), entry.identity.sort_key()))
-    return messages
+    // Hidden messages come first, or their separators would pass for a copy's own lines.
+    Search { splits, doubts } = listing.search_suspects()
+    found = if splits.is_empty() { listing.find_extensions() } else { splits }
+    if found.is_empty() {
+      listing.mark_doubts(doubts)
+      listing.print_warnings()
+      return listing.oldest_first()
+    }
+
+    for (place, correction) in found {
+      corrections.get_or_insert(place.archive.name, Corrections()).add(place, correction)
+    }
   }
 }
+
+// ## One scan of all the archives
 
 // `suspects` are the copies that may hide other messages, with what each is a copy of.
 // `with_from_lines` are the messages that have such a line in some copy. `sizes` has how much is
@@ -57,7 +63,7 @@ type Listing {
 fn Listing.of(archives: [Archive], corrections: Map<Text, Corrections>) -> Listing {
   var listing = Listing {}
   for archive in archives {
-    listing.add_archive(archive, corrections.get(archive.name) else Corrections {})
+    listing.add_archive(archive, corrections.get(archive.name) else Corrections())
   }
 
   listing
@@ -70,7 +76,8 @@ fn Listing.add_archive(edit self, archive: Archive, corrections: Corrections) {
 }
 
 fn Listing.add(edit self, take place: Place, take stored: mbox.Message) {
-  is_suspect = place.own_size > 0 or may_hide_messages(stored.bytes)
+  // Only the start of an extended copy is here, so its bytes can't clear it.
+  is_suspect = place.extent is :extended(_) or may_hide_messages(stored.bytes)
   has_from_line = is_suspect or own_lines.has_from_line(stored.bytes)
   is_mail = not (place.number == 1 and is_folder_data(stored))
 
@@ -87,64 +94,24 @@ fn Listing.add(edit self, take place: Place, take stored: mbox.Message) {
   entry.places.push(place)
 }
 
-// Returns whether there were any.
-fn Listing.add_hidden_messages(edit self, edit corrections: Map<Text, Corrections>) -> Bool {
-  var found = List<(Place, Size)>(), in_fitting = List<(Place, Size)>()
-  for (place, suspect) in @suspects {
-    hidden = find_hidden(fetch.read_stored(place), place.own_size, identity => {
-      entry = @entries.get(identity) else return []
-      entry.places.map(other => fetch.read_copy(other, identity))
-    })
+// Marks the message of each copy that may have another inside it, and adds a warning.
+fn Listing.mark_doubts(edit self, doubts: [(Place, Identity)]) {
+  for (place, identity) in doubts {
+    @warnings.push("{place.name()} may be a cut message with another inside it")
 
-    for start in hidden.starts {
-      edit starts = if start.is_in_fitting_copy { in_fitting } else { found }
-      starts.push((place, start.offset))
-    }
-
-    if hidden.may_be_more {
-      @warnings.push("{place.name()} may be a cut message with another inside it")
-
-      // A folder's own data has no entry.
-      if edit @entries.get(suspect) is some(entry) { entry.may_hide_another = true }
-    }
+    // A folder's own data has no entry.
+    if edit @entries.get(identity) is some(entry) { entry.may_hide_another = true }
   }
-
-  // A copy whose length fits is split last, since another only seems to differ from it while that
-  // one still has later mail joined to it.
-  if found.is_empty() { found = in_fitting }
-  for (place, start) in found {
-    corrections.get_or_insert(place.archive.name, Corrections {}).breaks.push(place.start + start)
-  }
-
-  not found.is_empty()
 }
 
-// Once a cut has spoiled its length, an unquoted copy seems to end at a From line of its own.
-// Returns whether other copies show that of any.
-fn Listing.add_own_lines(self, edit corrections: Map<Text, Corrections>) -> Bool {
-  var has_found = false
-  for identity in @with_from_lines {
-    entry = @entries.get(identity) else panic("it's listed")
-    if entry.places.size == 1 { continue }
+fn Listing.print_warnings(self) {
+  for warning in @warnings { Log.line("reassemble: {system.unquoted_line(warning)}") }
+}
 
-    // No other copy shows more than this, even if CR LF makes each of its bytes two.
-    reach = 2 * (entry.places.map(place => place.size).max() else panic("it has some"))
-    copies = fetch.read_readings(entry)
-    for at, place in entry.places {
-      lengths = copies[at][0].lengths
-      if lengths.is_empty() or lengths.any(length => length.fits) { continue }
-
-      end = @sizes.get(place.archive.name) else panic("it's listed")
-      stored =
-        fetch.read_stored(Place { ..place, size: min(place.size + reach, end - place.start) })
-      own_size = find_own_size(stored, place.size, copies) else continue
-      corrections.get_or_insert(place.archive.name, Corrections {}).own_sizes[place.start] =
-        own_size
-      has_found = true
-    }
-  }
-
-  has_found
+fn Listing.oldest_first(self) -> List<Entry> {
+  var messages = @entries.values()
+  messages.sort_by(entry => (entry.envelope.sort_key(), entry.identity.sort_key()))
+  messages
 }
 
 // The library only looks for an X-IMAP field, which mail may have too.
@@ -158,4 +125,55 @@ fn is_folder_data(stored: mbox.Message) -> Bool {
 // Orders by date, with the undated last.
 fn Envelope.sort_key(self) -> (Bool, Moment, Str) {
   (@received_at is none, @received_at else Moment.epoch(), @sender[..])
+}
+
+// ## What the next scan has to correct
+
+// `splits` are where hidden messages start. `doubts` are the suspects that may hide more.
+type Search { splits: List<(Place, Correction)> = [], doubts: List<(Place, Identity)> = [] }
+
+fn Listing.search_suspects(self) -> Search {
+  var search = Search {}, in_fitting = List<(Place, Correction)>()
+  for (place, suspect) in @suspects {
+    search_from = if place.extent is :extended(own_end) { own_end } else { 0 }
+    hidden = find_hidden(fetch.read_stored(place), search_from, identity => {
+      fetch.read_readings(@entries.get(identity) else return [])
+    })
+
+    for start in hidden.starts {
+      edit splits = if start.is_in_fitting_copy { in_fitting } else { search.splits }
+      splits.push((place, :split_at(start.offset)))
+    }
+
+    if hidden.may_be_more { search.doubts.push((place, suspect)) }
+  }
+
+  // A copy whose length fits is split last, since another only seems to differ from it while that
+  // one still has later mail joined to it.
+  if search.splits.is_empty() { search.splits = in_fitting }
+  search
+}
+
+// Finds the copies with a spoiled length that other copies show to end too soon.
+fn Listing.find_extensions(self) -> List<(Place, Correction)> {
+  var extensions = List<(Place, Correction)>()
+  for identity in @with_from_lines {
+    entry = @entries.get(identity) else panic("it's listed")
+    if entry.places.size == 1 { continue }
+
+    // No other copy shows more than this, even if CR LF makes each of its bytes two.
+    reach = 2 * (entry.places.map(place => place.size).max() else panic("it has some"))
+    copies = fetch.read_readings(entry)
+    for at, place in entry.places {
+      lengths = copies[at][0].lengths
+      if lengths.is_empty() or lengths.any(length => length.fits) { continue }
+
+      end = @sizes.get(place.archive.name) else panic("it's listed")
+      with_sequel = Place { ..place, size: min(place.size + reach, end - place.start) }
+      own_end = find_own_end(fetch.read_stored(with_sequel), place.size, copies) else continue
+      extensions.push((place, :extend_to(own_end)))
+    }
+  }
+
+  extensions
 }

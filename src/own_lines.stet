@@ -6,14 +6,14 @@ import ./overlaps { count_shared_lines }
 import ./readings { Readings }
 import ./separators { find_candidates, first_line }
 
-// Whether a message is worth passing to `find_own_size`, as one of the others.
+// Whether a message is worth passing to `find_own_end`, as one of the others.
 pub fn has_from_line(bytes: [u8]) -> Bool {
   bytes.contains("\nFrom ") or bytes.contains("\n>From ")
 }
 
 // `stored` starts with a copy that was taken to end at `end`, and has what follows it in its
 // archive. Returns where the last separator from there on ends that one of its `others` has too.
-pub fn find_own_size(stored: [u8], end: Size, others: [Readings]) -> Size? {
+pub fn find_own_end(stored: [u8], end: Size, others: [Readings]) -> Size? {
   starts = find_candidates(stored, end)
   line = first_line(stored[try starts.first()..])
   counts = others
