@@ -2,6 +2,8 @@
 import io
 import system
 import extra/mbox
+import ./header_bounds { is_empty_line }
+import ./lengths { value_for_reader }
 
 // No line of mail is longer than this (RFC 5322), so nor is a separator.
 const max_separator_bytes = 1000
@@ -126,14 +128,13 @@ fn each_stretch(file: io.File, ends: [Size], visit: fn(Size, Size, take mbox.Mes
 
 // To see whether a Content-Length fits, the mbox reader holds all that it spans, which may be the
 // rest of the archive. So this looks ahead in the file, and returns false if it surely doesn't.
+// It reads the header's lines itself, as they aren't in memory yet.
 fn length_may_fit(file: io.File, start: Size, end: Size) -> Bool {
   var lines = file.reader(at: start, max_bytes: end - start), length: Size? = none
   _ = lines.read_until('\n')
-  while lines.read_until('\n') is some(line) and not (line.is_empty() or line == "\r".bytes) {
+  while lines.read_until('\n') is some(line) and not is_empty_line(line) {
     if line.starts_with("From ") { return true }  // The header may have ended there.
-    if line.starts_with_no_case_ascii("Content-Length:") {
-      length = line["Content-Length:".size..].trim().parse_size_clamped()
-    }
+    if value_for_reader(line) is some(value) { length = value.parse_size_clamped() }
   }
 
   body_end = lines.position() + (length else return true)

@@ -1,6 +1,7 @@
 // Decides whether a rebuilt message is complete.
 import system
 import extra/mime
+import ./header_bounds { ends_in_header }
 import ./lengths { Length, shows_cut }
 
 // A message may have any size and any number of parts. Only its depth keeps the parser's limit.
@@ -97,21 +98,6 @@ pub fn find_flaws(bytes: [u8], is_disputed: Bool, lengths: [Length] = []) -> Lis
   if bytes.contains(zero_block) { flaws.push(:zeroed) }
 
   flaws
-}
-
-// Whether the empty line that ends the header is there.
-pub fn is_whole_header(headers: mime.Headers) -> Bool {
-  raw = headers.raw
-  raw.ends_with("\n\n") or raw.ends_with("\n\r\n") or raw == "\n".bytes or raw == "\r\n".bytes
-}
-
-// `message` is what the bytes parse as.
-pub fn ends_in_header(bytes: [u8], message: mime.Part) -> Bool {
-  if bytes.trim().is_empty() { return true }
-
-  // A header that a stray line ends too soon is malformed, but it isn't cut if more lines follow.
-  rest = message.body.cut('\n').1 else []
-  not is_whole_header(message.headers) and (rest.is_empty() or rest == "\r".bytes)
 }
 
 fn find_cut(bytes: [u8], message: mime.Part) -> Cut? {

@@ -1,5 +1,6 @@
 // Tells a copy of a message apart from what its archive added to it.
 import extra/mbox
+import ./header_bounds { is_past_header, skip_from_lines }
 import ./lengths { Length }
 import ./line_ends { as_lf, as_lf_of_halves, with_lf }
 
@@ -134,11 +135,7 @@ fn without_archive_fields(take stored: mbox.Message) -> List<u8> {
   }
 
   // `take_flags` can cut a field's text out of a folded From line, so it isn't shown that line.
-  var rest = unquoted
-  while rest.starts_with("From ") or rest.starts_with(" ") or rest.starts_with("\t") {
-    rest = rest.cut('\n').1 else []
-  }
-
+  rest = skip_from_lines(unquoted, skips_quoted: false)
   var message = mbox.Message { bytes: copy rest }
   _ = message.take_flags()
   unquoted[..unquoted.size - rest.size] + message.bytes
@@ -198,7 +195,7 @@ fn last_layer(bytes: [u8]) -> [u8] {
     if before.ends_with("\n\r") { return bytes.last_items(line.size + 2) }
   }
 
-  doubtful_line(line, is_header: not bytes.contains("\n\n") and not bytes.contains("\n\r\n"))
+  doubtful_line(line, is_header: not is_past_header(bytes))
 }
 
 // Returns an unfinished line if the archive may have written it, and otherwise nothing.

@@ -1,7 +1,8 @@
 // Compares the headers that different mail programs gave their copies of a message.
 import extra/mime
-import ./flaws { ends_in_header, is_whole_header, parse_limits }
+import ./flaws { parse_limits }
 import ./fragments { Fragment, archive_fields }
+import ./header_bounds { ends_in_header, is_past_header, is_whole_header }
 import ./line_ends { with_lf }
 
 // The fields that copies have to match in, before their bodies are joined.
@@ -29,7 +30,7 @@ pub fn Header.of(fragment: Fragment) -> Header? {
     if sure.size < parsed.raw.size and body.starts_with("F") { doubt = :separator }
   } else if ends_in_header(sure, mime.parse(sure, parse_limits).0) {
     return none
-  } else if not sure.contains("\n\n") and not sure.contains("\n\r\n") {
+  } else if not is_past_header(sure) {
     doubt = :stray_line(with_lf(body.split_inclusive('\n').first() else body))
   }
 

@@ -5,6 +5,7 @@
 // where a later message ends. But a whole message can have such text in it too, as a patch does, so
 // it only counts if something shows that the copy was cut there.
 import extra/mime
+import ./header_bounds { is_past_header }
 import ./identity { Identity }
 import ./lengths { find_lengths }
 import ./overlaps { copies_agree, count_shared_lines, goes_on_differently }
@@ -58,7 +59,8 @@ pub fn find_hidden<E>(
 type Suspect { stored: [u8], first: read Piece, later: [Piece], fits: Bool }
 
 fn Suspect.of(stored: [u8], first: Piece, later: [Piece]) -> Suspect {
-  fits = first.has_whole_header() and find_lengths(stored[first.start..]).any(length => length.fits)
+  fits =
+    is_past_header(first.stored) and find_lengths(stored[first.start..]).any(length => length.fits)
   Suspect { stored, first, later, fits }
 }
 
@@ -172,14 +174,12 @@ fn split(stored: [u8], search_from: Size) -> List<Piece> {
 
 fn Piece.has_id(self) -> Bool { @identity is :message_id(_) }
 
-fn Piece.has_whole_header(self) -> Bool { @stored.contains("\n\n") or @stored.contains("\n\r\n") }
-
 fn Piece.agrees_with(self, other: Readings) -> Bool {
   not @starts_in_header_of(other) and copies_agree(@readings, other)
 }
 
 fn Piece.is_cut_from(self, other: Readings, next: Piece) -> Bool {
-  if not @has_whole_header() and next.starts_in_header_of(other) { return false }
+  if not is_past_header(@stored) and next.starts_in_header_of(other) { return false }
   goes_on_differently(@readings, other, next.stored)
 }
 

@@ -1,5 +1,6 @@
-// Decides whether the copies' Content-Length fields show that a message is cut.
+// Finds the copies' Content-Length fields, and decides whether they show that a message is cut.
 import extra/mime
+import ./header_bounds { any_header_line, skip_from_lines }
 
 // One such field. `fits` means that it ends where its copy does in the archive, before or after the
 // empty line there. `may_be_cut` means that the copy stops at it, so it may have lost digits.
@@ -17,12 +18,7 @@ pub data Length {
 pub fn find_lengths(stored: [u8]) -> List<Length> {
   claim every length in result { length.extra_bytes == 0 }
 
-  // An earlier mailbox's From line may come next, and its quote would hide the header.
-  var message = stored
-  while message.trim_start_chars(">").starts_with("From ") or message is [' ' | '\t', ..] {
-    message = message.cut('\n').1 else []
-  }
-
+  message = skip_from_lines(stored, skips_quoted: true)
   headers = mime.Headers.parse(message)
   body = message[headers.raw.size..]
   fields = headers.fields()
@@ -40,6 +36,22 @@ pub fn find_lengths(stored: [u8]) -> List<Length> {
   }
 
   lengths
+}
+
+// Most copies have no length, and this is quicker than `find_lengths` at finding that out.
+pub fn may_have_length(stored: [u8]) -> Bool {
+  any_header_line(stored, line => line.starts_with_no_case_ascii("Content-Length"))
+}
+
+// Returns the value if the mbox reader takes this line of a header for a length. It's stricter than
+// the parser that `find_lengths` asks, as it allows no space before the colon and no folding.
+pub fn value_for_reader(line: [u8]) -> [u8]? {
+  name = "Content-Length:"
+  if line.starts_with_no_case_ascii(name) { line[name.size..].trim() } else { none }
+}
+
+pub fn has_length_for_reader(stored: [u8]) -> Bool {
+  any_header_line(stored, line => value_for_reader(line) is not none)
 }
 
 // `lengths` are those of all the message's copies, and `body_size` is the rebuilt body's.

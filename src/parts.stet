@@ -1,6 +1,7 @@
 // Finds a message's parts by their offsets, to say which ones a rebuilt message lacks.
 import extra/mime
-import ./flaws { Flaw, ends_in_header, is_whole_header, parse_limits }
+import ./flaws { Flaw, parse_limits }
+import ./header_bounds { ends_in_header, is_whole_header }
 import ./rebuild { Rebuilt }
 
 // A part with no parts of its own. It's numbered as in IMAP, so [2, 1] is the first part of the

@@ -6,7 +6,7 @@
 import system
 import extra/mbox
 import ./fragments { Fragment }
-import ./lengths { Length, find_lengths }
+import ./lengths { Length, find_lengths, has_length_for_reader, may_have_length }
 import ./stitch { agree, stitch }
 
 // The ways to read one stored copy. The first is the mbox reader's own.
@@ -17,10 +17,9 @@ pub fn read(stored: [u8]) -> Readings? {
   var messages = mbox.parse(stored) catch mbox.FormatError(_) { return none }
   if messages.size != 1 { return none }
 
-  // Most copies have no length, and this is quicker than parsing their headers to find that out.
-  lengths = if has_header_line(stored, "Content-Length") { find_lengths(stored) } else { [] }
+  lengths = if may_have_length(stored) { find_lengths(stored) } else { [] }
   var readings: List<Fragment> = [Fragment.of(messages.remove(0), lengths)]
-  if has_header_line(stored, "Content-Length:") and stored.contains(">From ") {
+  if has_length_for_reader(stored) and stored.contains(">From ") {
     for keeps_quoting in [true, false] {
       if read_as(stored, keeps_quoting, lengths) is some(other) { readings.push_unique(other) }
     }
@@ -108,15 +107,6 @@ fn fullness(fragment: Fragment) -> (Int, Bool, [u8]) {
 
 // A size that's the same however a copy is read.
 fn size_without_quotes(bytes: [u8]) -> Int { bytes.count(byte => byte != '>') }
-
-fn has_header_line(stored: [u8], start: Str) -> Bool {
-  for line in stored.split('\n') {
-    if line.is_empty() or line == "\r".bytes { return false }
-    if line.starts_with_no_case_ascii(start) { return true }
-  }
-
-  false
-}
 
 // Returns none if that way of reading makes several messages of it.
 fn read_as(stored: [u8], keeps_quoting: Bool, lengths: [Length]) -> Fragment? {
