@@ -1,15 +1,13 @@
 // reassemble ARCHIVE... --out FILE [--by-body] [--replace]
 import cli
-import file_changes
-import file_details
 import io
 import system
 import extra/mbox
 import ./archives { Archive }
-import ./drafts { is_draft_of }
 import ./fetch
 import ./joins { Lineup }
 import ./listing { Entry }
+import ./output { Output, is_draft_of, save_over }
 import ./rebuild { Rebuilt, rebuild }
 import ./report { Report, is_complete }
 
@@ -24,22 +22,6 @@ data Options {
 type Files = List<cli.File> where it.size > 0
 
 Options is cli.Cli { archives as "ARCHIVE", out as "-o --out FILE" }
-
-// Where the new archive goes, and whether it may take the place of a file that's there.
-type Output { path: Path, file: cli.File, may_replace: Bool }
-
-// Why the new archive can't have its name.
-type NameError = taken(Text) | is_an_archive(Text) | would_remove(Text)
-
-NameError is Shown {
-  fn text(self) -> LogLine {
-    match self {
-      :taken(name) => "{name}: it already exists (to replace an earlier result, use --replace)"
-      :is_an_archive(name) => "{name}: it's one of the archives to read, so it can't be replaced"
-      :would_remove(name) => "{name}: saving to that --out would remove it, so rename it first"
-    }
-  }
-}
 
 // The archives are never changed. The only write is one whole save, to a name that was free or with
 // --replace.
@@ -89,7 +71,7 @@ pub fn main() -> u8 {
   system.private_file_modes()
   options = cli.read<Options>("reassemble") catch e { return cli.report(e) }
   sources = in_name_order(options.archives)
-  out = Output { path: options.out.path(), file: options.out, may_replace: options.replace }
+  out = Output { file: options.out, may_replace: options.replace }
   report = reassemble(sources, out, options.by_body) catch e {
     return io.report(2, "reassemble: {e}")
   }
@@ -148,20 +130,20 @@ fn reassemble(sources: [Archive], out: Output, is_by_body: Bool) -> Report {
 
   // It only succeeds by saving to `out`. Without --replace, that was free before any archive was
   // read, and still was when the last message was written.
-  claim if succeeds and out.may_replace { save_over(path: out.path) returned _ }
-  claim if succeeds and not out.may_replace { io.save_with(path: out.path) returned _ }
-  claim before listing.list_messages(_) { out.may_replace or io.exists(out.path) returned false }
+  claim if succeeds and out.may_replace { save_over(path: out.path()) returned _ }
+  claim if succeeds and not out.may_replace { io.save_with(path: out.path()) returned _ }
+  claim before listing.list_messages(_) { out.may_replace or io.exists(out.path()) returned false }
   claim if succeeds and not out.may_replace {
-    after write_messages returned _ { io.exists(out.path) returned false }
+    after write_messages returned _ { io.exists(out.path()) returned false }
   }
 
-  out.check_name(sources)
+  out.check(sources)
   entries = listing.list_messages(sources)
   var report = Report()
-  out.check_name(sources)  // A plain save would take the mode of a file that has appeared since.
+  out.check(sources)  // A plain save would take the mode of a file that has appeared since.
   out.save(add => {
     report = write_messages(entries, is_by_body, add)
-    out.check_name(sources)  // The work may have taken long enough for a file to appear there.
+    out.check(sources)  // The work may have taken long enough for a file to appear there.
   })
 
   report
@@ -222,59 +204,6 @@ fn line_up(entry: Entry, is_wanted: Bool) -> Lineup {
 // Whether each message that has been rebuilt so far is complete.
 spec fn is_all_complete() -> Bool {
   every Report.add(_, entry, rebuilt) returned _ { is_complete(entry, rebuilt) }
-}
-
-// Fails unless the name is free, or has a file that may be replaced. Nor may an archive be a draft
-// that an earlier save to that name left.
-fn Output.check_name(self, sources: [Archive]) {
-  claim if succeeds {
-    every archive in sources { is_draft_of(archive.path, @file) returned false }
-  }
-
-  claim if succeeds and @may_replace {
-    every archive in sources { io.is_same_file(@path, archive.path) returned false }
-  }
-
-  for archive in sources {
-    if is_draft_of(archive.path, @file) { fail NameError.would_remove(archive.name) }
-  }
-
-  if not @may_replace {
-    if io.exists(@path) { fail NameError.taken(@file.text()) }
-    return
-  }
-
-  for archive in sources {
-    if io.is_same_file(@path, archive.path) { fail NameError.is_an_archive(@file.text()) }
-  }
-
-  match io.stat(@path)?.kind {
-    none | some(:file) => {}
-    some(:folder) => fail io.error(@path, :is_folder)
-    else => fail io.error(@path, :not_file)
-  }
-}
-
-// The name only changes once all that `fill` adds is on the disk.
-fn Output.save<E>(self, fill: fn(fn([u8]) fails io.Error) fails E | io.Error) {
-  if @may_replace { save_over(@path, fill) } else { io.save_with(@path, fill) }
-}
-
-// A plain save would keep the old file's mode and owner, which may let others read the mail.
-fn save_over<E>(path: Path, fill: fn(fn([u8]) fails io.Error) fails E | io.Error) {
-  claim never uses files except [
-    file_details.with_parent,
-    file_changes.save_many,
-    file_changes.SaveBatch.stage,
-    fill,
-  ]
-  claim before file_details.with_parent(place, _) { place == path }
-  claim file_changes.SaveBatch.stage.calls.size <= 1 except [fill]
-
-  private = file_changes.SaveOptions { mode: 0o600, overwrite: :anything }
-  file_details.with_parent(path, (folder, name) => {
-    file_changes.save_many(batch => batch.stage(folder, name, private, fill))
-  })
 }
 
 fn mbox_record(entry: Entry, take bytes: List<u8>) -> List<u8> {
