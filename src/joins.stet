@@ -3,7 +3,7 @@ import ./fragments { Fragment }
 import ./headers { Header, all_match, first_difference, key_fields, without_cut }
 import ./lengths { Length }
 import ./line_ends { as_lf, last_is_crlf, stored_start }
-import ./readings { Readings }
+import ./readings { Readings, take_chosen }
 import ./rebuild { Join, Rebuilt, Role, rebuild }
 import ./stitch { agree, differ_at }
 
@@ -65,20 +65,6 @@ fn bodies_of(found: Readings, header: Header?) -> Readings {
   claim every at, reading in found { is_body_of(result[at], reading, body_start(reading, header)) }
 
   found.map(reading => reading.body(body_start(reading, header)))
-}
-
-fn take_chosen(take copies: List<Readings>, chosen: [Size]) -> List<Fragment> {
-  require chosen.size == copies.size
-  claim result.size == chosen.size
-  claim every at, found in old copies { found.get(chosen[at]) == result[at] }
-
-  var fragments = List<Fragment>()
-  for at, found in take copies {
-    var options: List<Fragment> = found
-    fragments.push(options.remove(chosen[at]))
-  }
-
-  fragments
 }
 
 fn body_start(fragment: Fragment, header: Header?) -> Size {
@@ -239,21 +225,33 @@ fn Lineup.size_with_own_endings(
   header: Header,
   saved: [u8],
 ) -> Int {
-  fragment = @fragments[at]
   covered = stored_start(@stored_body(at), min(lined.copies[at].size, lined.bytes.size))
-
-  // A doubtful line ending may be the archive's, so it doesn't show how the copy went on.
   sure_size = min(@bodies[at].sure_size, lined.bytes.size)
   sure = stored_start(covered, sure_size)
-  is_crlf = last_is_crlf(sure)
-    else last_is_crlf(fragment.sure_bytes().first_items(body_start(fragment, @headers[at])))
-    else fragment.lengths[0].is_crlf
+  is_crlf = @goes_on_with_crlf(at, sure)
 
-  // Going by the lead then allows for any other endings in a part that this copy lacks.
+  // If the copy has matched the lead so far, it's taken to go on as the lead does. That allows for
+  // any other endings in a part that it lacks.
   if saved.starts_with(covered) and is_crlf == (last_is_crlf(sure) else last_is_crlf(header.raw)) {
     return saved.size
   }
 
   rest = lined.bytes[sure_size..]
   sure.size + rest.size + if is_crlf { rest.count(byte => byte == '\n') } else { 0 }
+}
+
+// Whether the lines that a copy lacks would have ended in CR LF. `sure` is its body up to any
+// doubt. Endings may be mixed, so this goes by the nearest one before the cut that's surely the
+// message's. A doubtful one may be the archive's, so it shows nothing.
+fn Lineup.goes_on_with_crlf(self, at: Size, sure: [u8]) -> Bool {
+  if last_is_crlf(sure) is some(is_crlf) { return is_crlf }
+
+  // The body has no finished line, so the header's last is the nearest.
+  fragment = @fragments[at]
+  header = fragment.sure_bytes().first_items(body_start(fragment, @headers[at]))
+  if last_is_crlf(header) is some(is_crlf) { return is_crlf }
+
+  // Nor has the header, once the archive's fields are gone. All that's left is its first line as it
+  // was stored, which comes last because the archive may have written it.
+  fragment.lengths[0].is_crlf
 }

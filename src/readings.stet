@@ -50,14 +50,23 @@ pub fn choose(take copies: List<Readings>) -> List<Fragment> {
   }
 
   guide = find_guide(copies)
-  var chosen = List<Fragment>()
-  for readings in take copies {
-    at = closest(readings, guide)
-    var options: List<Fragment> = readings
-    chosen.push(options.remove(at))
+  chosen = copies.map(readings => closest(readings, guide))
+  take_chosen(copies, chosen)
+}
+
+// Returns each copy's reading at the position that's chosen for it.
+pub fn take_chosen(take copies: List<Readings>, chosen: [Size]) -> List<Fragment> {
+  require chosen.size == copies.size
+  claim result.size == chosen.size
+  claim every at, found in old copies { found.get(chosen[at]) == result[at] }
+
+  var fragments = List<Fragment>()
+  for at, found in take copies {
+    var options: List<Fragment> = found
+    fragments.push(options.remove(chosen[at]))
   }
 
-  chosen
+  fragments
 }
 
 spec fn usual_readings_agree(copies: [Readings]) -> Bool {
