@@ -17,8 +17,7 @@ pub data Archive { path: Path, name: Text }
 pub data Place { archive: Archive, number: Int, start: Size, size: Int, extent: Extent = :as_read }
 
 // Whether a copy ends where the mbox reader says, or has been extended past From lines of its own.
-// `own_end` is where the last of those ends, counted from the copy's start.
-pub type Extent = as_read | extended(own_end: Size)
+pub type Extent = as_read | extended
 
 pub fn Place.name(self) -> Text { "{@archive.name} #{@number}" }
 
@@ -37,17 +36,20 @@ pub Unusable is Shown {
 // stops before the end of a From line that's the copy's own. Both count from the copy's start.
 pub type Correction = split_at(Size) | extend_to(Size)
 
-// All those of one archive, by their offsets in it. `extents` goes by each copy's start.
-pub type Corrections { breaks: List<Size> = [], extents: Map<Size, Extent> = Map() }
+// All those of one archive, by their offsets in it. `own_ends` goes by each copy's start.
+pub type Corrections { breaks: List<Size> = [], own_ends: Map<Size, Size> = Map() }
 
 pub fn Corrections.new() -> Corrections { Corrections {} }
 
 pub fn Corrections.add(edit self, place: Place, correction: Correction) {
   match correction {
     :split_at(offset) => @breaks.push(place.start + offset)
-    :extend_to(own_end) => @extents[place.start] = :extended(own_end)
+    :extend_to(own_end) => @own_ends[place.start] = own_end
   }
 }
+
+// How far a copy has been extended, or none if it hasn't.
+pub fn Corrections.own_end(self, place: Place) -> Size? { @own_ends.get(place.start) }
 
 // `size` is how much of the file is read, which leaves out any damage that the warnings name.
 pub data Scanned { size: Size, warnings: List<Text> }
@@ -92,11 +94,12 @@ fn each_message(
   var number = 0, unfinished: (Size, mbox.Message)? = none
   each_stretch(file, corrections.breaks.sorted() + [size], (first, end, stretch) => {
     (start, stored) = unfinished.take() else (first, stretch)
-    extent = corrections.extents.get(start) else :as_read
-    if extent is :extended(own_end) and end - start < own_end {
+    own_end = corrections.own_ends.get(start)
+    if own_end is some(least) and end - start < least {
       unfinished = (start, stored)
     } else {
       number += 1
+      extent: Extent = if own_end is none { :as_read } else { :extended }
       visit(Place { archive, number, start, size: end - start, extent }, stored)
     }
   })

@@ -40,7 +40,7 @@ fn read_copy(place: Place, identity: Identity) -> Readings {
   stored = read_stored(place)
   found = match place.extent {
     :as_read => readings.read(stored) else fail io.error(path, :changed)
-    :extended(_) => readings.read_as_one(stored)
+    :extended => readings.read_as_one(stored)
   }
 
   if Identity.of(found[0].bytes) != identity { fail io.error(path, :changed) }

@@ -33,7 +33,7 @@ pub fn list_messages(archives: [Archive]) -> List<Entry> {
     var listing = Listing.of(archives, corrections)
 
     // Hidden messages come first, or their separators would pass for a copy's own lines.
-    Search { splits, doubts } = listing.search_suspects()
+    Search { splits, doubts } = listing.search_suspects(corrections)
     found = if splits.is_empty() { listing.find_extensions() } else { splits }
     if found.is_empty() {
       listing.mark_doubts(doubts)
@@ -77,7 +77,7 @@ fn Listing.add_archive(edit self, archive: Archive, corrections: Corrections) {
 
 fn Listing.add(edit self, take place: Place, take stored: mbox.Message) {
   // Only the start of an extended copy is here, so its bytes can't clear it.
-  is_suspect = place.extent is :extended(_) or may_hide_messages(stored.bytes)
+  is_suspect = place.extent is :extended or may_hide_messages(stored.bytes)
   has_from_line = is_suspect or own_lines.has_from_line(stored.bytes)
   is_mail = not (place.number == 1 and is_folder_data(stored))
 
@@ -132,10 +132,11 @@ fn Envelope.sort_key(self) -> (Bool, Moment, Str) {
 // `splits` are where hidden messages start. `doubts` are the suspects that may hide more.
 type Search { splits: List<(Place, Correction)> = [], doubts: List<(Place, Identity)> = [] }
 
-fn Listing.search_suspects(self) -> Search {
+fn Listing.search_suspects(self, corrections: Map<Text, Corrections>) -> Search {
   var search = Search {}, in_fitting = List<(Place, Correction)>()
   for (place, suspect) in @suspects {
-    search_from = if place.extent is :extended(own_end) { own_end } else { 0 }
+    // Nothing is hidden before a line that has been shown to be the copy's own.
+    search_from = corrections.get(place.archive.name)?.own_end(place) else 0
     hidden = find_hidden(fetch.read_stored(place), search_from, identity => {
       fetch.read_readings(@entries.get(identity) else return [])
     })
